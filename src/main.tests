@@ -1,0 +1,69 @@
+// These tests run the real main on a simulated network, disk and clock.
+import server/scenarios { checkpoint, power_loss, send_sigterm, set_disk_fault, start, write_bytes }
+
+with scenarios
+
+fn with_server(scenario: fn()) {
+  scenarios.run(main, settings: ["--listen", "127.0.0.1:8090"], scenario)
+}
+
+// Sends a request on the named connection, which stays open. Returns the reply, which is empty if
+// there wasn't one.
+fn send(connection: Str, request: Str) -> Text {
+  write_bytes(connection, "{request}\n", 10s).bytes().utf8_lossy().trim_end()
+}
+
+// Sends requests that all have to be accepted.
+fn command(connection: Str, requests: [Str]) {
+  for request in requests { expect send(connection, request) == "OK" }
+}
+
+// Returns one field of the reply to STATUS.
+fn status(field: Str) -> Text {
+  reply = send("status", "STATUS")
+  reply.words().filter_map(word => word.strip_prefix("{field}=")).join(" ")
+}
+
+// ## Brightness
+
+test "the visibility sets the brightness, and survives a power failure" {
+  with_server(() => {
+    expect status("brightness") == "5"
+    command("tower", ["VISIBILITY 2000"])
+    expect status("brightness") == "3"
+
+    power_loss()
+    start([])
+    expect send("after", "STATUS").contains("visibility=2000 brightness=3")
+  })
+}
+
+// ## Connections
+
+test "a bad argument is refused, and a line that isn't a command closes the connection" {
+  with_server(() => {
+    expect send("tower", "VISIBILITY fog") == "ERR range"
+    reply = write_bytes("tower", "HELLO\nVISIBILITY 9000\n", 1s)
+    expect reply.bytes() == "ERR unknown\n" and reply.is_closed()
+    expect send("long", "VISIBILITY {"0".repeat(2_000)}9") == "ERR long"
+    expect status("visibility") == "0"
+  })
+}
+
+test "a change that can't be saved isn't confirmed or shown" {
+  with_server(() => {
+    set_disk_fault(:error)
+    expect send("tower", "VISIBILITY 9000") == "ERR down"
+    expect status("visibility") == "0"
+  })
+}
+
+test "a shutdown doesn't wait for an idle panel" {
+  with_server(() => {
+    command("tower", ["VISIBILITY 9000"])
+    since = checkpoint()
+    send_sigterm()
+    expect since.exit_codes() == [0]
+    expect checkpoint().at - since.at < 1_000
+  })
+}

@@ -1,0 +1,6 @@
+expect parse("VISIBILITY 1200") == :command(:report_visibility(1_200))
+expect parse("VISIBILITY") fails :args
+expect parse("VISIBILITY -1") fails :range
+expect parse("VISIBILITY 99999999999999999999") fails :range
+expect parse("") fails :unknown
+expect parse([0xff]) fails :unknown
