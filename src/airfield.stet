@@ -4,16 +4,65 @@ must not panic
 
 import server/store
 import ./brightness { Step, Visibility }
+import ./layout { Circuit, Direction }
 
 pub type Airfield {
-  pub readonly visibility: Visibility = 0,  // Assume the worst until the first report.
+  pub readonly direction: Direction? = none,  // With none, the lights are switched off.
+  pub readonly visibility: Visibility = 0,    // Assume the worst until the first report.
+  steps: Map<Circuit, Step> = Map(),          // A circuit that isn't here is at 0.
 }
+  // **The interlock.** The approach lights for opposite directions are never on together.
+  claim (every circuit, step in @steps { circuit.row is not :approach09 or step == 0 })
+    or (every circuit, step in @steps { circuit.row is not :approach27 or step == 0 })
 
 pub Airfield is store.Row
 
 pub fn Airfield.new() -> Airfield { Airfield {} }
 
+// ## The tower's controls
+
+pub fn Airfield.select(edit self, direction: Direction?) { @direction = direction }
+
 pub fn Airfield.report_visibility(edit self, visibility: Visibility) { @visibility = visibility }
+
+// ## The regulators
 
 // The step that the visibility calls for.
 pub fn Airfield.brightness(self) -> Step { brightness.step_for(@visibility) }
+
+pub fn Airfield.step(self, circuit: Circuit) -> Step { @steps.get(circuit) else 0 }
+
+// The step at which a circuit will settle.
+pub fn Airfield.target(self, circuit: Circuit) -> Step {
+  if @direction is some(direction) and circuit.row.serves(direction) { @brightness() } else { 0 }
+}
+
+pub fn Airfield.is_steady(self) -> Bool {
+  layout.all_circuits().all(circuit => @step(circuit) == @target(circuit))
+}
+
+// An approach has to wait until the opposite one has faded out.
+fn Airfield.must_wait(self, circuit: Circuit) -> Bool {
+  @steps.any((other, step) => step > 0 and other.opposes(circuit))
+}
+
+fn Airfield.next_step(self, circuit: Circuit) -> Step {
+  step = @step(circuit)
+  target = @target(circuit)
+  if step > target { return step - 1 }
+  if step < target and not @must_wait(circuit) { return step + 1 }
+  step
+}
+
+// Moves each circuit one step toward its target.
+pub fn Airfield.ramp(edit self) {
+  // **Ramping.** No circuit jumps a step, or moves away from its target.
+  claim every circuit: Circuit {
+    spec before = (old self).step(circuit)
+    spec after = @step(circuit)
+    before - 1 <= after <= before + 1
+      and min(before, @target(circuit)) <= after <= max(before, @target(circuit))
+  }
+
+  @steps = Map.of(layout.all_circuits(), circuit => (circuit, @next_step(circuit)))
+}

@@ -1,5 +1,8 @@
 // These tests run the real main on a simulated network, disk and clock.
-import server/scenarios { checkpoint, power_loss, send_sigterm, set_disk_fault, start, write_bytes }
+import tasks
+import server/scenarios {
+  checkpoint, power_loss, send_sigterm, set_disk_fault, start, wait, write_bytes,
+}
 
 with scenarios
 
@@ -24,6 +27,14 @@ fn status(field: Str) -> Text {
   reply.words().filter_map(word => word.strip_prefix("{field}=")).join(" ")
 }
 
+// Returns the steps of a row's two circuits, as in "3 3", from a reply to CIRCUITS.
+fn steps_in(listing: Str, row: Str) -> Text {
+  lines = listing.lines().filter(line => line.starts_with("{row} "))
+  lines.filter_map(line => line.words().get(2)?.trim_prefix("step=")).join(" ")
+}
+
+fn steps(row: Str) -> Text { steps_in(send("status", "CIRCUITS"), row) }
+
 // ## Brightness
 
 test "the visibility sets the brightness, and survives a power failure" {
@@ -35,6 +46,42 @@ test "the visibility sets the brightness, and survives a power failure" {
     power_loss()
     start([])
     expect send("after", "STATUS").contains("visibility=2000 brightness=3")
+  })
+}
+
+test "circuits ramp up a step at a time, follow the visibility, and ramp down" {
+  with_server(() => {
+    command("tower", ["VISIBILITY 2000", "SELECT 09"])
+    var seen = List.filled_by(25, _ => steps("north"))
+    seen.dedup()
+    expect seen.last_items(3) == ["1 1", "2 2", "3 3"]
+    expect steps("approach09") == "3 3" and steps("approach27") == "0 0"
+
+    command("tower", ["VISIBILITY 300"])
+    wait(1s)
+    expect steps("center") == "5 5"
+
+    command("tower", ["SELECT off"])
+    wait(2500ms)
+    expect send("tower", "CIRCUITS").count("step=0") == 14
+  })
+}
+
+test "while two panels fight over the direction, both approaches are never on" {
+  with_server(() => {
+    command("tower", ["SELECT 09"])
+    wait(1s)
+    simulate(only: [], () => {
+      _ = tasks.map(["09", "27"], direction => command(direction, ["SELECT {direction}"]))
+    })
+
+    command("tower", ["SELECT 27"])
+    for _ in 0..55 {
+      listing = send("status", "CIRCUITS")
+      expect steps_in(listing, "approach09") == "0 0" or steps_in(listing, "approach27") == "0 0"
+    }
+
+    expect steps("approach09") == "0 0" and steps("approach27") == "5 5"
   })
 }
 

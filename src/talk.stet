@@ -46,6 +46,7 @@ fn respond(request: Request) -> Text {
 
 fn obey(edit airfield: Airfield, command: Command) {
   match command {
+    :select(direction) => airfield.select(direction)
     :report_visibility(visibility) => airfield.report_visibility(visibility)
   }
 }
