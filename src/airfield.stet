@@ -5,15 +5,19 @@ must not panic
 import server/store
 import ./brightness { Step, Visibility }
 import ./layout { Circuit, Direction }
+import ./outages { Outage, can_energize }
 
 pub type Airfield {
   pub readonly direction: Direction? = none,  // With none, the lights are switched off.
   pub readonly visibility: Visibility = 0,    // Assume the worst until the first report.
-  steps: Map<Circuit, Step> = Map(),          // A circuit that isn't here is at 0.
+  pub readonly outages: Set<Outage> = Set(),
+  steps: Map<Circuit, Step> = Map(),  // A circuit that isn't here is at 0.
 }
   // **The interlock.** The approach lights for opposite directions are never on together.
   claim (every circuit, step in @steps { circuit.row is not :approach09 or step == 0 })
     or (every circuit, step in @steps { circuit.row is not :approach27 or step == 0 })
+  // A circuit that has lost its supply or its regulator is dead.
+  claim every circuit, step in @steps { step == 0 or can_energize(@outages, circuit) }
 
 pub Airfield is store.Row
 
@@ -25,6 +29,26 @@ pub fn Airfield.select(edit self, direction: Direction?) { @direction = directio
 
 pub fn Airfield.report_visibility(edit self, visibility: Visibility) { @visibility = visibility }
 
+// ## Outages
+
+// A circuit that this cuts off goes dead at once, without a ramp.
+pub fn Airfield.add_outage(edit self, outage: Outage) {
+  claim every other: Outage {
+    @outages.has(other) == (other == outage or (old @outages).has(other))
+  }
+
+  @outages.add(outage)
+  @steps.retain((circuit, _) => can_energize(@outages, circuit))
+}
+
+pub fn Airfield.clear_outage(edit self, outage: Outage) {
+  claim every other: Outage {
+    @outages.has(other) == (other != outage and (old @outages).has(other))
+  }
+
+  @outages.swap_remove(outage)
+}
+
 // ## The regulators
 
 // The step that the visibility calls for.
@@ -34,7 +58,8 @@ pub fn Airfield.step(self, circuit: Circuit) -> Step { @steps.get(circuit) else 
 
 // The step at which a circuit will settle.
 pub fn Airfield.target(self, circuit: Circuit) -> Step {
-  if @direction is some(direction) and circuit.row.serves(direction) { @brightness() } else { 0 }
+  direction = @direction else return 0
+  if circuit.row.serves(direction) and can_energize(@outages, circuit) { @brightness() } else { 0 }
 }
 
 pub fn Airfield.is_steady(self) -> Bool {
@@ -64,5 +89,7 @@ pub fn Airfield.ramp(edit self) {
       and min(before, @target(circuit)) <= after <= max(before, @target(circuit))
   }
 
-  @steps = Map.of(layout.all_circuits(), circuit => (circuit, @next_step(circuit)))
+  steps = Map.of(layout.all_circuits(), circuit => (circuit, @next_step(circuit)))
+  prove every circuit: Circuit { steps.get(circuit) == @next_step(circuit) }
+  @steps = steps
 }

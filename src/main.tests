@@ -85,6 +85,30 @@ test "while two panels fight over the direction, both approaches are never on" {
   })
 }
 
+// ## Failures
+
+test "a failed supply darkens every other lamp at once, and a repaired one ramps up again" {
+  with_server(() => {
+    command("tower", ["SELECT 09"])
+    wait(3s)
+    command("tower", ["FAIL SUPPLY b", "FAIL LAMP north 3", "FAIL REGULATOR south a"])
+    expect steps("north") == "5 0" and steps("south") == "0 0"
+    expect send("tower", "CIRCUITS").contains("south a step=0 target=0 supply=ok regulator=failed")
+    expect send("tower", "LAMPS north").lines()[..4] == [
+      "OK 31",
+      "north 1 lit circuit=a east=0 north=24",
+      "north 2 unpowered circuit=b east=60 north=24",
+      "north 3 failed circuit=a east=120 north=24",
+    ]
+    expect send("tower", "LAMPS approach27").contains("29 off circuit=a east=2670 north=0")
+
+    command("tower", ["REPAIR SUPPLY b"])
+    expect steps("north") is "5 0" | "5 1"
+    wait(2500ms)
+    expect steps("north") == "5 5" and steps("south") == "0 5"
+  })
+}
+
 // ## Connections
 
 test "a bad argument is refused, and a line that isn't a command closes the connection" {

@@ -2,13 +2,18 @@
 must not panic
 
 import ./brightness { Visibility }
-import ./layout { Direction }
+import ./layout { Circuit, Direction, Lamp, Row, Supply }
+import ./outages { Outage }
 
 pub type Request = query(Query) | command(Command)
 
-pub type Query = status | circuits
+pub type Query = status | circuits | lamps(Row)
 
-pub type Command = select(Direction?) | report_visibility(Visibility)
+pub type Command =
+  | select(Direction?)
+  | report_visibility(Visibility)
+  | add_outage(Outage)
+  | clear_outage(Outage)
 
 // The caller gets "ERR" and the case's name.
 pub type ParseError =
@@ -19,21 +24,51 @@ pub type ParseError =
 
 pub fn parse(line: [u8]) -> Request fails ParseError {
   text = line.utf8() else fail ParseError.unknown
-  match text.words().list() {
+  words = text.words().list()
+  match words {
     ["STATUS"] => :query(:status)
     ["CIRCUITS"] => :query(:circuits)
+    ["LAMPS", row] => :query(:lamps(parse_row(row)))
     ["SELECT", "off"] => :command(:select(none))
     ["SELECT", direction] => :command(:select(parse_direction(direction)))
     ["VISIBILITY", meters] => :command(:report_visibility(parse_number(meters)))
+    ["FAIL", ..] => :command(:add_outage(parse_part(words[1..])))
+    ["REPAIR", ..] => :command(:clear_outage(parse_part(words[1..])))
     [word, ..] if is_command(word) => fail ParseError.args
     else => fail ParseError.unknown
   }
 }
 
-fn is_command(word: Str) -> Bool { word is "STATUS" | "CIRCUITS" | "SELECT" | "VISIBILITY" }
+fn is_command(word: Str) -> Bool {
+  word is "STATUS" | "CIRCUITS" | "LAMPS" | "SELECT" | "VISIBILITY"
+}
 
 fn parse_number(word: Str) -> Int { word.parse_digits(10) else fail ParseError.range }
 
 fn parse_direction(word: Str) -> Direction {
   Direction.all.first_where(direction => direction.label == word) else fail ParseError.missing
+}
+
+fn parse_row(word: Str) -> Row { Row.from_name(word) else fail ParseError.missing }
+
+fn parse_supply(word: Str) -> Supply { Supply.from_name(word) else fail ParseError.missing }
+
+fn parse_circuit(row: Str, supply: Str) -> Circuit {
+  Circuit { row: parse_row(row), supply: parse_supply(supply) }
+}
+
+fn parse_lamp(row: Row, word: Str) -> Lamp {
+  number = parse_number(word)
+  if not 1 <= number <= row.lamps { fail ParseError.missing }
+  Lamp { row, number }
+}
+
+// Reads the name of a part that can fail.
+fn parse_part(words: [Str]) -> Outage {
+  match words {
+    ["LAMP", row, number] => :lamp(parse_lamp(parse_row(row), number))
+    ["REGULATOR", row, supply] => :regulator(parse_circuit(row, supply))
+    ["SUPPLY", supply] => :supply(parse_supply(supply))
+    else => fail ParseError.args
+  }
 }

@@ -1,12 +1,14 @@
 // The replies to queries.
 import ./airfield { Airfield }
-import ./layout { Circuit }
+import ./layout { Circuit, Lamp }
+import ./outages { Outage }
 import ./protocol { Query }
 
 pub fn answer(airfield: Airfield, query: Query) -> Text {
   match query {
     :status => "OK {status(airfield)}"
     :circuits => listing(layout.all_circuits().map(circuit => circuit_line(airfield, circuit)))
+    :lamps(row) => listing(row.all_lamps().map(lamp => lamp_line(airfield, lamp)))
   }
 }
 
@@ -19,5 +21,28 @@ fn status(airfield: Airfield) -> Text {
 
 fn circuit_line(airfield: Airfield, circuit: Circuit) -> Text {
   levels = "step={airfield.step(circuit)} target={airfield.target(circuit)}"
-  "{circuit.row.name} {circuit.supply.name} {levels}"
+  supply = ok_or_failed(airfield, :supply(circuit.supply))
+  regulator = ok_or_failed(airfield, :regulator(circuit))
+  "{circuit.row.name} {circuit.supply.name} {levels} supply={supply} regulator={regulator}"
+}
+
+fn ok_or_failed(airfield: Airfield, outage: Outage) -> Str {
+  if airfield.outages.has(outage) { "failed" } else { "ok" }
+}
+
+fn lamp_line(airfield: Airfield, lamp: Lamp) -> Text {
+  circuit = lamp.circuit()
+  condition = if airfield.outages.has(:lamp(lamp)) {
+    "failed"
+  } else if not outages.can_energize(airfield.outages, circuit) {
+    "unpowered"
+  } else if airfield.step(circuit) == 0 {
+    "off"
+  } else {
+    "lit"
+  }
+
+  position = lamp.position()
+  place = "circuit={circuit.supply.name} east={position.east} north={position.north}"
+  "{lamp.row.name} {lamp.number} {condition} {place}"
 }

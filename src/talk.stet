@@ -48,6 +48,8 @@ fn obey(edit airfield: Airfield, command: Command) {
   match command {
     :select(direction) => airfield.select(direction)
     :report_visibility(visibility) => airfield.report_visibility(visibility)
+    :add_outage(outage) => airfield.add_outage(outage)
+    :clear_outage(outage) => airfield.clear_outage(outage)
   }
 }
 

@@ -1,0 +1,15 @@
+// What can put a lamp out of service.
+must not panic
+
+import ./layout { Circuit, Lamp, Supply }
+
+pub type Outage = lamp(Lamp) | regulator(Circuit) | supply(Supply)
+
+pub fn can_energize(outages: Set<Outage>, circuit: Circuit) -> Bool {
+  not outages.has(:supply(circuit.supply)) and not outages.has(:regulator(circuit))
+}
+
+// Whether a lamp would stay dark with its row switched on.
+pub fn is_dark(outages: Set<Outage>, lamp: Lamp) -> Bool {
+  outages.has(:lamp(lamp)) or not can_energize(outages, lamp.circuit())
+}
