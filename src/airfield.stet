@@ -5,7 +5,8 @@ must not panic
 import server/store
 import ./brightness { Step, Visibility }
 import ./layout { Circuit, Direction }
-import ./outages { Outage, can_energize }
+import ./outages { Fault, Outage, can_energize }
+import ./sign_in { Electrician }
 
 pub type Airfield {
   pub readonly direction: Direction? = none,  // With none, the lights are switched off.
@@ -16,7 +17,7 @@ pub type Airfield {
   // **The interlock.** The approach lights for opposite directions are never on together.
   claim (every circuit, step in @steps { circuit.row is not :approach09 or step == 0 })
     or (every circuit, step in @steps { circuit.row is not :approach27 or step == 0 })
-  // A circuit that has lost its supply or its regulator is dead.
+  // A circuit that is tagged, or has lost its supply or its regulator, is dead.
   claim every circuit, step in @steps { step == 0 or can_energize(@outages, circuit) }
 
 pub Airfield is store.Row
@@ -31,8 +32,24 @@ pub fn Airfield.report_visibility(edit self, visibility: Visibility) { @visibili
 
 // ## Outages
 
+pub fn Airfield.fail_part(edit self, fault: Fault) { @add_outage(fault) }
+
+pub fn Airfield.repair(edit self, fault: Fault) { @clear_outage(fault) }
+
+pub fn Airfield.tag(edit self, _by: Electrician, circuit: Circuit) {
+  claim @is_tagged(circuit) and @step(circuit) == 0
+
+  @add_outage(:tag(circuit))
+}
+
+pub fn Airfield.untag(edit self, _by: Electrician, circuit: Circuit) {
+  @clear_outage(:tag(circuit))
+}
+
+pub fn Airfield.is_tagged(self, circuit: Circuit) -> Bool { @outages.has(:tag(circuit)) }
+
 // A circuit that this cuts off goes dead at once, without a ramp.
-pub fn Airfield.add_outage(edit self, outage: Outage) {
+fn Airfield.add_outage(edit self, outage: Outage) {
   claim every other: Outage {
     @outages.has(other) == (other == outage or (old @outages).has(other))
   }
@@ -41,7 +58,7 @@ pub fn Airfield.add_outage(edit self, outage: Outage) {
   @steps.retain((circuit, _) => can_energize(@outages, circuit))
 }
 
-pub fn Airfield.clear_outage(edit self, outage: Outage) {
+fn Airfield.clear_outage(edit self, outage: Outage) {
   claim every other: Outage {
     @outages.has(other) == (other != outage and (old @outages).has(other))
   }
@@ -81,6 +98,8 @@ fn Airfield.next_step(self, circuit: Circuit) -> Step {
 
 // Moves each circuit one step toward its target.
 pub fn Airfield.ramp(edit self) {
+  claim identical(@outages, old @outages)
+
   // **Ramping.** No circuit jumps a step, or moves away from its target.
   claim every circuit: Circuit {
     spec before = (old self).step(circuit)
@@ -92,4 +111,9 @@ pub fn Airfield.ramp(edit self) {
   steps = Map.of(layout.all_circuits(), circuit => (circuit, @next_step(circuit)))
   prove every circuit: Circuit { steps.get(circuit) == @next_step(circuit) }
   @steps = steps
+}
+
+// **Tags.** Whatever state the airfield is in, there's no current in a tagged circuit.
+pub proof fn tagged_is_dead(airfield: Airfield, circuit: Circuit) {
+  claim if airfield.is_tagged(circuit) { airfield.step(circuit) == 0 }
 }

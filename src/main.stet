@@ -1,13 +1,16 @@
 // lighting --listen HOST:PORT [--data DIR]
 //
 // Plays an airfield's lighting regulators and lamps for a tower panel. README.md has the protocol.
+// ELECTRICIAN_TOKENS holds the electrician's token, as NAME:TOKEN.
 import cli
 import net
 import system
 import tasks
+import server/config
 import server/listener
 import server/saved_state
 import ./regulators
+import ./sign_in
 import ./state { database }
 import ./talk
 
@@ -16,13 +19,13 @@ data Options is cli.Cli {
   data: cli.File?,      // the folder that holds the airfield's state (data by default)
 }
 
-fn serve(address: net.Address) {
+fn serve(address: net.Address, tokens: config.Tokens) {
   has_listened = listener.serve(
     address.host,
     address.port,
     talk.options,
     port => Console.line("listening on {address.line_with_port(port)}"),
-    connection => talk.handle_connection(edit connection),
+    connection => talk.handle_connection(edit connection, tokens),
     talk.send_goodbye,
     background: regulators.run,
   )
@@ -34,8 +37,9 @@ fn serve(address: net.Address) {
 fn main() {
   system.private_file_modes()  // so that this machine's other users can't read what it saves
   options = cli.read<Options>("lighting")
+  tokens = sign_in.read_tokens()
   folder: Path = options.data?.path() else "data"
   with saved_state.Store = database.open_in(folder) {
-    database.upkeep().run(() => serve(options.listen))
+    database.upkeep().run(() => serve(options.listen, tokens))
   }
 }

@@ -6,8 +6,14 @@ import server/scenarios {
 
 with scenarios
 
+const token = "0123456789abcdef0123456789abcdef"
+
 fn with_server(scenario: fn()) {
-  scenarios.run(main, settings: ["--listen", "127.0.0.1:8090"], scenario)
+  scenarios.run(
+    main,
+    settings: ["--listen", "127.0.0.1:8090", "ELECTRICIAN_TOKENS=nikos:{token}"],
+    scenario,
+  )
 }
 
 // Sends a request on the named connection, which stays open. Returns the reply, which is empty if
@@ -106,6 +112,75 @@ test "a failed supply darkens every other lamp at once, and a repaired one ramps
     expect steps("north") is "5 0" | "5 1"
     wait(2500ms)
     expect steps("north") == "5 5" and steps("south") == "0 5"
+  })
+}
+
+// ## Tags
+
+test "a tag kills a circuit at once, and only the electrician can take it off" {
+  with_server(() => {
+    command("tower", ["SELECT 09"])
+    wait(3s)
+    command("electrician", ["SIGNIN {token}", "TAG north a"])
+    expect steps("north") == "0 5"
+    expect send("tower", "CIRCUITS").contains("supply=ok regulator=ok tagged=yes")
+
+    expect send("tower", "UNTAG north a") == "ERR denied"
+    expect send("tower", "TAG north b") == "ERR denied"
+    command("tower", ["REPAIR REGULATOR north a", "REPAIR SUPPLY a", "SELECT off", "SELECT 27"])
+    wait(10s)
+    expect steps("north") == "0 5"
+
+    command("electrician", ["UNTAG north a"])
+    wait(3s)
+    expect steps("north") == "5 5"
+  })
+}
+
+test "a wrong token closes the connection" {
+  with_server(() => {
+    command("electrician", ["SIGNIN {token}", "TAG north a"])
+    reply = write_bytes("tower", "SIGNIN guess\nUNTAG north a\n", 1s)
+    expect reply.bytes() == "ERR token\n" and reply.is_closed()
+    expect send("status", "CIRCUITS").count("tagged=yes") == 1
+  })
+}
+
+test "with no token set, nobody can sign in" {
+  scenarios.run(main, settings: ["--listen", "127.0.0.1:8090"], () => {
+    expect send("tower", "SIGNIN {token}") == "ERR token"
+  })
+}
+
+test "a tag wins a race with the tower's switch" {
+  with_server(() => {
+    command("electrician", ["SIGNIN {token}"])
+    simulate(only: [], () => {
+      _ = tasks.all(
+        () => command("electrician", ["TAG center b"]),
+        () => command("tower", ["SELECT 09"]),
+      )
+    })
+
+    wait(3s)
+    expect steps("center") == "5 0"
+  })
+}
+
+// This runs many times, each with a different crash, power loss or disk fault inside `simulate`.
+test "whatever fails, a tag that was confirmed keeps its circuit dead" {
+  with_server(() => {
+    command("electrician", ["SIGNIN {token}", "SELECT 09"])
+    reply = simulate(() => {
+      reply = send("electrician", "TAG north a")
+      wait(1s)  // The regulators save their steps in this time.
+      reply
+    })
+
+    power_loss()
+    start([])
+    wait(3s)
+    expect steps("north") == "0 5" or (reply != "OK" and steps("north") == "5 5")
   })
 }
 

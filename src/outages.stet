@@ -3,10 +3,15 @@ must not panic
 
 import ./layout { Circuit, Lamp, Supply }
 
-pub type Outage = lamp(Lamp) | regulator(Circuit) | supply(Supply)
+pub type Outage = lamp(Lamp) | regulator(Circuit) | supply(Supply) | tag(Circuit)
+
+// A broken part, as opposed to a tag that the electrician hung on purpose.
+pub type Fault = Outage where it is not :tag(_)
 
 pub fn can_energize(outages: Set<Outage>, circuit: Circuit) -> Bool {
-  not outages.has(:supply(circuit.supply)) and not outages.has(:regulator(circuit))
+  not outages.has(:supply(circuit.supply))
+    and not outages.has(:regulator(circuit))
+    and not outages.has(:tag(circuit))
 }
 
 // Whether a lamp would stay dark with its row switched on.

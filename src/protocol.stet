@@ -3,17 +3,23 @@ must not panic
 
 import ./brightness { Visibility }
 import ./layout { Circuit, Direction, Lamp, Row, Supply }
-import ./outages { Outage }
+import ./outages { Fault }
 
-pub type Request = query(Query) | command(Command)
+pub type Request =
+  | query(Query)
+  | command(Command)
+  | sign_in(token: Text)
+  | tag(Circuit)
+  | untag(Circuit)
 
 pub type Query = status | circuits | lamps(Row)
 
+// The changes that any caller may make.
 pub type Command =
   | select(Direction?)
   | report_visibility(Visibility)
-  | add_outage(Outage)
-  | clear_outage(Outage)
+  | fail_part(Fault)
+  | repair(Fault)
 
 // The caller gets "ERR" and the case's name.
 pub type ParseError =
@@ -32,15 +38,18 @@ pub fn parse(line: [u8]) -> Request fails ParseError {
     ["SELECT", "off"] => :command(:select(none))
     ["SELECT", direction] => :command(:select(parse_direction(direction)))
     ["VISIBILITY", meters] => :command(:report_visibility(parse_number(meters)))
-    ["FAIL", ..] => :command(:add_outage(parse_part(words[1..])))
-    ["REPAIR", ..] => :command(:clear_outage(parse_part(words[1..])))
+    ["FAIL", ..] => :command(:fail_part(parse_part(words[1..])))
+    ["REPAIR", ..] => :command(:repair(parse_part(words[1..])))
+    ["SIGNIN", token] => :sign_in(token)
+    ["TAG", row, supply] => :tag(parse_circuit(row, supply))
+    ["UNTAG", row, supply] => :untag(parse_circuit(row, supply))
     [word, ..] if is_command(word) => fail ParseError.args
     else => fail ParseError.unknown
   }
 }
 
 fn is_command(word: Str) -> Bool {
-  word is "STATUS" | "CIRCUITS" | "LAMPS" | "SELECT" | "VISIBILITY"
+  word is "STATUS" | "CIRCUITS" | "LAMPS" | "SELECT" | "VISIBILITY" | "SIGNIN" | "TAG" | "UNTAG"
 }
 
 fn parse_number(word: Str) -> Int { word.parse_digits(10) else fail ParseError.range }
@@ -64,7 +73,7 @@ fn parse_lamp(row: Row, word: Str) -> Lamp {
 }
 
 // Reads the name of a part that can fail.
-fn parse_part(words: [Str]) -> Outage {
+fn parse_part(words: [Str]) -> Fault {
   match words {
     ["LAMP", row, number] => :lamp(parse_lamp(parse_row(row), number))
     ["REGULATOR", row, supply] => :regulator(parse_circuit(row, supply))

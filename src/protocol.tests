@@ -9,9 +9,12 @@ expect parse("SELECT 27") == :command(:select(:westbound))
 expect parse("SELECT off") == :command(:select(none))
 expect parse("SELECT 18") fails :missing
 
-expect parse("FAIL LAMP north 31") == :command(:add_outage(:lamp(Lamp { row: :north, number: 31 })))
+expect parse("FAIL LAMP north 31") == :command(:fail_part(:lamp(Lamp { row: :north, number: 31 })))
 expect parse("FAIL LAMP north {each(0, 32)}") fails :missing
 expect parse("FAIL LAMP apron 1") fails :missing
-expect parse("REPAIR SUPPLY b") == :command(:clear_outage(:supply(:b)))
+expect parse("REPAIR SUPPLY b") == :command(:repair(:supply(:b)))
 expect parse("REPAIR REGULATOR north c") fails :missing
 expect parse("FAIL") fails :args
+
+expect parse("TAG center b") == :tag(Circuit { row: :center, supply: :b })
+expect parse("REPAIR TAG center b") fails :args

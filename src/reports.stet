@@ -23,7 +23,9 @@ fn circuit_line(airfield: Airfield, circuit: Circuit) -> Text {
   levels = "step={airfield.step(circuit)} target={airfield.target(circuit)}"
   supply = ok_or_failed(airfield, :supply(circuit.supply))
   regulator = ok_or_failed(airfield, :regulator(circuit))
-  "{circuit.row.name} {circuit.supply.name} {levels} supply={supply} regulator={regulator}"
+  tagged = if airfield.is_tagged(circuit) { "yes" } else { "no" }
+  parts = "supply={supply} regulator={regulator} tagged={tagged}"
+  "{circuit.row.name} {circuit.supply.name} {levels} {parts}"
 }
 
 fn ok_or_failed(airfield: Airfield, outage: Outage) -> Str {

@@ -1,10 +1,13 @@
 // Handles one connection. A change gets its reply only once it's on disk.
 import error
 import net
+import server/config
 import server/listener
 import ./airfield { Airfield }
+import ./layout { Circuit }
 import ./protocol { Command, ParseError, Request }
 import ./reports
+import ./sign_in { Electrician }
 import ./state
 
 const max_line_size = 1_024
@@ -15,15 +18,25 @@ pub const options: listener.Options = listener.Options {
   shutdown_timeout: 4s,
 }
 
-pub fn handle_connection(edit connection: listener.Connection) {
+// What a connection remembers between requests.
+type Session { electrician: Electrician? = none }
+
+type Denial =
+  | denied  // Only the electrician may do that.
+  | token   // The token is wrong.
+
+pub fn handle_connection(edit connection: listener.Connection, tokens: config.Tokens) {
+  var session = Session {}
   loop {
     connection.mark_idle()  // A shutdown doesn't wait for a connection that is between requests.
     line = connection.read_line(max_line_size)
-    reply = respond(protocol.parse(line)) catch e {
+    reply = session.respond(protocol.parse(line), connection.socket, tokens) catch e {
       match e {
         // The caller may be speaking another protocol, so its later lines mustn't run as commands.
         ParseError(:unknown) => return connection.send("ERR unknown\n")
         ParseError(reason) => "ERR {reason.name}"
+        Denial(:denied) => "ERR denied"
+        Denial(:token) => return connection.send("ERR token\n")
         error.Error(failure) => {
           Log.line("can't save a change: {failure}")
           return connection.send("ERR down\n")
@@ -35,21 +48,37 @@ pub fn handle_connection(edit connection: listener.Connection) {
   }
 }
 
-fn respond(request: Request) -> Text {
+fn Session.respond(edit self, request: Request, socket: net.Conn, tokens: config.Tokens) -> Text {
   match request {
     :query(query) => return reports.answer(state.current(), query)
     :command(command) => state.change(airfield => obey(edit airfield, command))
+    :sign_in(token) => @electrician = sign_in.verify(socket, token, tokens) else fail Denial.token
+    :tag(circuit) => {
+      electrician = @electrician else fail Denial.denied
+      state.change(airfield => airfield.tag(electrician, circuit))
+    }
+    :untag(circuit) => {
+      electrician = @electrician else fail Denial.denied
+      state.change(airfield => airfield.untag(electrician, circuit))
+    }
   }
 
   "OK"
 }
 
 fn obey(edit airfield: Airfield, command: Command) {
+  // Nothing that the tower can send takes a tag off, or puts current in a tagged circuit.
+  claim every circuit: Circuit {
+    if (old airfield).is_tagged(circuit) {
+      airfield.is_tagged(circuit) and airfield.step(circuit) == 0
+    }
+  }
+
   match command {
     :select(direction) => airfield.select(direction)
     :report_visibility(visibility) => airfield.report_visibility(visibility)
-    :add_outage(outage) => airfield.add_outage(outage)
-    :clear_outage(outage) => airfield.clear_outage(outage)
+    :fail_part(fault) => airfield.fail_part(fault)
+    :repair(fault) => airfield.repair(fault)
   }
 }
 
