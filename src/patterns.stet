@@ -1,0 +1,62 @@
+// Judges the pattern of dark lamps in one row. A pattern has an item for each lamp, in their order
+// on the ground, which is true if that lamp is dark.
+must not panic
+
+// How many of a row's lamps may be dark in all, and how many of those may be next to each other.
+pub data Limit { total: Size, together: Size }
+
+pub fn dark_count(pattern: [Bool]) -> Int { pattern.count(is_dark => is_dark) }
+
+spec fn is_gap(pattern: [Bool], from: Int, to: Int) -> Bool {
+  0 <= from <= to <= pattern.size and every at in from..to { pattern[at] }
+}
+
+// The most dark lamps that are next to each other.
+pub fn longest_gap(pattern: [Bool]) -> Size {
+  // No gap is longer than the result, and there is one that long.
+  claim every from: Int, to: Int {
+    if is_gap(pattern, from, to) { to - from <= result }
+  }
+
+  claim any from: Int { is_gap(pattern, from, from + result) }
+
+  var longest = 0, start = 0
+  spec var longest_start = 0
+  for at, is_dark in pattern {
+    invariant is_gap(pattern, start, at) and (start == 0 or not pattern[start - 1])
+    invariant is_gap(pattern, longest_start, longest_start + longest)
+    invariant every from: Int, to: Int {
+      if to <= at and is_gap(pattern, from, to) { to - from <= longest }
+    }
+
+    if not is_dark {
+      start = at + 1
+    } else if at + 1 - start > longest {
+      longest = at + 1 - start
+      spec longest_start = start
+    }
+  }
+
+  longest
+}
+
+pub spec fn meets(pattern: [Bool], limit: Limit) -> Bool {
+  pattern.count(is_dark => is_dark) <= limit.total and every from: Int, to: Int {
+    if is_gap(pattern, from, to) { to - from <= limit.together }
+  }
+}
+
+pub fn is_within(pattern: [Bool], limit: Limit) -> Bool {
+  claim result == meets(pattern, limit)
+
+  dark_count(pattern) <= limit.total and longest_gap(pattern) <= limit.together
+}
+
+// If the limit is one, as it is at first, a row that passes has no two dark neighbors.
+pub proof fn no_dark_neighbors(pattern: [Bool], limit: Limit, at: Size) {
+  require meets(pattern, limit), limit.together == 1, at + 1 < pattern.size
+
+  claim not pattern[at] or not pattern[at + 1]
+
+  prove not is_gap(pattern, at, at + 2)
+}

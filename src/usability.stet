@@ -1,0 +1,53 @@
+// Judges whether the lamps that are in service are enough to land by.
+must not panic
+
+import ./layout { Direction, Row, Supply }
+import ./outages { Outage, is_dark }
+import ./patterns { Limit }
+
+// The limits that the user has set.
+pub data Limits { by_row: Map<Row, Limit> = Map() }
+
+// Until it's set, 85% of a row has to work, with no two dark lamps next to each other.
+pub fn Limits.of(self, row: Row) -> Limit {
+  @by_row.get(row) else Limit { total: row.lamps * 15 / 100, together: 1 }
+}
+
+// This restates the wiring for the claims, and shares nothing with the code that they check.
+pub spec fn is_out(outages: Set<Outage>, row: Row, number: Int) -> Bool {
+  feed: Supply = if number % 2 == 0 { :b } else { :a }
+  any outage in outages {
+    match outage {
+      :lamp(lamp) => lamp.row == row and lamp.number == number
+      :regulator(circuit) | :tag(circuit) => circuit.row == row and circuit.supply == feed
+      :supply(supply) => supply == feed
+    }
+  }
+}
+
+pub spec fn true_pattern(outages: Set<Outage>, row: Row) -> [Bool] {
+  range_list(1, row.lamps + 1).map(number => is_out(outages, row, number))
+}
+
+pub fn pattern_of(outages: Set<Outage>, row: Row) -> List<Bool> {
+  // **Exact counts.** Each lamp is here once, in its place, however many things are wrong with it.
+  claim result == true_pattern(outages, row)
+
+  row.all_lamps().map(lamp => is_dark(outages, lamp))
+}
+
+// A landing needs every row but the approach at the far end.
+pub spec fn allows_landing(outages: Set<Outage>, limits: Limits, direction: Direction) -> Bool {
+  far_approach: Row = if direction is :eastbound { :approach27 } else { :approach09 }
+  every row: Row {
+    row == far_approach or patterns.meets(true_pattern(outages, row), limits.of(row))
+  }
+}
+
+pub fn is_usable(outages: Set<Outage>, limits: Limits, direction: Direction) -> Bool {
+  claim result == allows_landing(outages, limits, direction)
+
+  Row.all.all(row => {
+    not row.serves(direction) or patterns.is_within(pattern_of(outages, row), limits.of(row))
+  })
+}
