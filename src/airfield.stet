@@ -4,14 +4,17 @@ must not panic
 
 import server/store
 import ./brightness { Step, Visibility }
-import ./layout { Circuit, Direction }
+import ./layout { Circuit, Direction, Row }
 import ./outages { Fault, Outage, can_energize }
+import ./patterns { Limit }
 import ./sign_in { Electrician }
+import ./usability { Limits }
 
 pub type Airfield {
   pub readonly direction: Direction? = none,  // With none, the lights are switched off.
   pub readonly visibility: Visibility = 0,    // Assume the worst until the first report.
   pub readonly outages: Set<Outage> = Set(),
+  pub readonly limits: Limits = Limits {},
   steps: Map<Circuit, Step> = Map(),  // A circuit that isn't here is at 0.
 }
   // **The interlock.** The approach lights for opposite directions are never on together.
@@ -29,6 +32,14 @@ pub fn Airfield.new() -> Airfield { Airfield {} }
 pub fn Airfield.select(edit self, direction: Direction?) { @direction = direction }
 
 pub fn Airfield.report_visibility(edit self, visibility: Visibility) { @visibility = visibility }
+
+pub fn Airfield.set_limit(edit self, row: Row, limit: Limit) {
+  claim every other: Row {
+    @limits.of(other) == if other == row { limit } else { (old @limits).of(other) }
+  }
+
+  @limits.by_row[row] = limit
+}
 
 // ## Outages
 
@@ -116,4 +127,30 @@ pub fn Airfield.ramp(edit self) {
 // **Tags.** Whatever state the airfield is in, there's no current in a tagged circuit.
 pub proof fn tagged_is_dead(airfield: Airfield, circuit: Circuit) {
   claim if airfield.is_tagged(circuit) { airfield.step(circuit) == 0 }
+}
+
+// ## Usability
+
+// What the tower is told about the direction that it has selected.
+pub type Verdict = off | ramping | usable | unusable
+
+pub fn Airfield.verdict(self) -> Verdict {
+  claim (result is :off) == (@direction is none)
+  claim if @direction is some(direction) {
+    (result is :unusable) == not usability.allows_landing(@outages, @limits, direction)
+  }
+
+  // No plane is sent to a dark runway: every circuit that the judgment counted on is at full
+  // strength for the visibility.
+  claim if result is :usable and @direction is some(direction) {
+    every circuit: Circuit {
+      if circuit.row.serves(direction) and can_energize(@outages, circuit) {
+        @step(circuit) == brightness.step_for(@visibility)
+      }
+    }
+  }
+
+  direction = @direction else return :off
+  if not usability.is_usable(@outages, @limits, direction) { return :unusable }
+  if @is_steady() { :usable } else { :ramping }
 }

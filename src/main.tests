@@ -115,6 +115,44 @@ test "a failed supply darkens every other lamp at once, and a repaired one ramps
   })
 }
 
+// ## Usability
+
+test "the runway isn't called usable until its lights have come up" {
+  with_server(() => {
+    expect send("tower", "STATUS")
+      == "OK runway=off state=off visibility=0 brightness=5 09=usable 27=usable dark=0"
+    command("tower", ["SELECT 27"])
+    expect status("state") == "ramping"
+    wait(3s)
+    expect status("state") == "usable"
+  })
+}
+
+test "two dark neighbors close a direction, until the user's limit allows them" {
+  with_server(() => {
+    command("tower", ["SELECT 09", "FAIL LAMP approach09 7", "FAIL LAMP approach09 8"])
+    wait(3s)
+    expect send("tower", "STATUS")
+      == "OK runway=09 state=unusable visibility=0 brightness=5 09=unusable 27=usable dark=2"
+    expect send("tower", "ROWS").contains("approach09 unusable dark=2/4 together=2/1")
+
+    command("tower", ["LIMIT approach09 5 4"])
+    expect status("state") == "usable"
+    command("tower", ["LIMIT approach09 1 4"])
+    expect status("state") == "unusable"
+  })
+}
+
+test "callers that report the same failure at once have it counted once" {
+  with_server(() => {
+    simulate(only: [], () => {
+      _ = tasks.map_index(3, i => command("panel-{i}", ["FAIL LAMP center {[5, 5, 9][i]}"]))
+    })
+
+    expect status("dark") == "2"
+  })
+}
+
 // ## Tags
 
 test "a tag kills a circuit at once, and only the electrician can take it off" {

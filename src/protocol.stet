@@ -4,6 +4,7 @@ must not panic
 import ./brightness { Visibility }
 import ./layout { Circuit, Direction, Lamp, Row, Supply }
 import ./outages { Fault }
+import ./patterns { Limit }
 
 pub type Request =
   | query(Query)
@@ -12,12 +13,13 @@ pub type Request =
   | tag(Circuit)
   | untag(Circuit)
 
-pub type Query = status | circuits | lamps(Row)
+pub type Query = status | rows | circuits | lamps(Row)
 
 // The changes that any caller may make.
 pub type Command =
   | select(Direction?)
   | report_visibility(Visibility)
+  | set_limit(Row, Limit)
   | fail_part(Fault)
   | repair(Fault)
 
@@ -33,11 +35,13 @@ pub fn parse(line: [u8]) -> Request fails ParseError {
   words = text.words().list()
   match words {
     ["STATUS"] => :query(:status)
+    ["ROWS"] => :query(:rows)
     ["CIRCUITS"] => :query(:circuits)
     ["LAMPS", row] => :query(:lamps(parse_row(row)))
     ["SELECT", "off"] => :command(:select(none))
     ["SELECT", direction] => :command(:select(parse_direction(direction)))
     ["VISIBILITY", meters] => :command(:report_visibility(parse_number(meters)))
+    ["LIMIT", row, total, together] => :command(parse_limit(parse_row(row), total, together))
     ["FAIL", ..] => :command(:fail_part(parse_part(words[1..])))
     ["REPAIR", ..] => :command(:repair(parse_part(words[1..])))
     ["SIGNIN", token] => :sign_in(token)
@@ -49,7 +53,8 @@ pub fn parse(line: [u8]) -> Request fails ParseError {
 }
 
 fn is_command(word: Str) -> Bool {
-  word is "STATUS" | "CIRCUITS" | "LAMPS" | "SELECT" | "VISIBILITY" | "SIGNIN" | "TAG" | "UNTAG"
+  word is "STATUS" | "ROWS" | "CIRCUITS" | "LAMPS" | "SELECT" | "VISIBILITY" | "LIMIT" | "SIGNIN"
+    | "TAG" | "UNTAG"
 }
 
 fn parse_number(word: Str) -> Int { word.parse_digits(10) else fail ParseError.range }
@@ -70,6 +75,16 @@ fn parse_lamp(row: Row, word: Str) -> Lamp {
   number = parse_number(word)
   if not 1 <= number <= row.lamps { fail ParseError.missing }
   Lamp { row, number }
+}
+
+fn parse_limit(row: Row, total: Str, together: Str) -> Command {
+  :set_limit(row, Limit { total: parse_count(row, total), together: parse_count(row, together) })
+}
+
+fn parse_count(row: Row, word: Str) -> Size {
+  count = parse_number(word)
+  if count > row.lamps { fail ParseError.range }
+  count
 }
 
 // Reads the name of a part that can fail.

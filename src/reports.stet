@@ -1,12 +1,15 @@
 // The replies to queries.
 import ./airfield { Airfield }
-import ./layout { Circuit, Lamp }
+import ./layout { Circuit, Direction, Lamp, Row }
 import ./outages { Outage }
+import ./patterns
 import ./protocol { Query }
+import ./usability
 
 pub fn answer(airfield: Airfield, query: Query) -> Text {
   match query {
     :status => "OK {status(airfield)}"
+    :rows => listing(Row.all.map(row => row_line(airfield, row)))
     :circuits => listing(layout.all_circuits().map(circuit => circuit_line(airfield, circuit)))
     :lamps(row) => listing(row.all_lamps().map(lamp => lamp_line(airfield, lamp)))
   }
@@ -16,7 +19,23 @@ fn listing(lines: [Text]) -> Text { "OK {lines.size}" + lines.map(line => "\n{li
 
 fn status(airfield: Airfield) -> Text {
   runway = airfield.direction?.label else "off"
-  "runway={runway} visibility={airfield.visibility} brightness={airfield.brightness()}"
+  conditions = Direction.all.map(direction => {
+    is_usable = usability.is_usable(airfield.outages, airfield.limits, direction)
+    "{direction.label}={if is_usable { "usable" } else { "unusable" }}"
+  })
+
+  dark = Row.all.sum(row => patterns.dark_count(usability.pattern_of(airfield.outages, row)))
+  weather = "visibility={airfield.visibility} brightness={airfield.brightness()}"
+  "runway={runway} state={airfield.verdict().name} {weather} {conditions.join(" ")} dark={dark}"
+}
+
+fn row_line(airfield: Airfield, row: Row) -> Text {
+  pattern = usability.pattern_of(airfield.outages, row)
+  limit = airfield.limits.of(row)
+  condition = if patterns.is_within(pattern, limit) { "usable" } else { "unusable" }
+  dark = "dark={patterns.dark_count(pattern)}/{limit.total}"
+  together = "together={patterns.longest_gap(pattern)}/{limit.together}"
+  "{row.name} {condition} {dark} {together}"
 }
 
 fn circuit_line(airfield: Airfield, circuit: Circuit) -> Text {

@@ -77,6 +77,7 @@ fn obey(edit airfield: Airfield, command: Command) {
   match command {
     :select(direction) => airfield.select(direction)
     :report_visibility(visibility) => airfield.report_visibility(visibility)
+    :set_limit(row, limit) => airfield.set_limit(row, limit)
     :fail_part(fault) => airfield.fail_part(fault)
     :repair(fault) => airfield.repair(fault)
   }
