@@ -153,6 +153,31 @@ test "callers that report the same failure at once have it counted once" {
   })
 }
 
+test "sending the listed repairs back makes the runway usable" {
+  with_server(() => {
+    command("electrician", ["SIGNIN {token}", "SELECT 27", "TAG south b"])
+    command("tower", ["FAIL SUPPLY a", "FAIL REGULATOR center b", "FAIL REGULATOR approach09 b"])
+    command("tower", ["FAIL LAMP north 4", "FAIL LAMP north 5", "FAIL LAMP north 6"])
+    listing = send("electrician", "REPAIRS 27")
+    expect listing.lines() == [
+      "OK 4",
+      "REPAIR LAMP north 5",
+      "REPAIR REGULATOR center b",
+      "REPAIR SUPPLY a",
+      "UNTAG south b",
+    ]
+
+    for job in listing.lines()[1..] {
+      expect status("state") == "unusable"
+      command("electrician", [job])
+    }
+
+    wait(3s)
+    expect status("state") == "usable"
+    expect send("electrician", "REPAIRS 27") == "OK 0"
+  })
+}
+
 // ## Tags
 
 test "a tag kills a circuit at once, and only the electrician can take it off" {

@@ -60,3 +60,25 @@ pub proof fn no_dark_neighbors(pattern: [Bool], limit: Limit, at: Size) {
 
   prove not is_gap(pattern, at, at + 2)
 }
+
+// Lighting more of a row's lamps can't break its limit.
+pub proof fn brighter_still_meets(brighter: [Bool], darker: [Bool], limit: Limit) {
+  require brighter.size == darker.size
+  require every at in 0..brighter.size { darker[at] or not brighter[at] }
+
+  claim if meets(darker, limit) { meets(brighter, limit) }
+
+  brighter_has_fewer_dark(brighter, darker)
+  prove every from: Int, to: Int {
+    if is_gap(brighter, from, to) { is_gap(darker, from, to) }
+  }
+}
+
+proof fn brighter_has_fewer_dark(brighter: [Bool], darker: [Bool]) {
+  require brighter.size == darker.size
+  require every at in 0..brighter.size { darker[at] or not brighter[at] }
+
+  claim brighter.count(is_dark => is_dark) <= darker.count(is_dark => is_dark)
+
+  if brighter.size > 0 { brighter_has_fewer_dark(brighter[1..], darker[1..]) }
+}

@@ -13,7 +13,7 @@ pub type Request =
   | tag(Circuit)
   | untag(Circuit)
 
-pub type Query = status | rows | circuits | lamps(Row)
+pub type Query = status | rows | circuits | lamps(Row) | repairs(Direction)
 
 // The changes that any caller may make.
 pub type Command =
@@ -38,6 +38,7 @@ pub fn parse(line: [u8]) -> Request fails ParseError {
     ["ROWS"] => :query(:rows)
     ["CIRCUITS"] => :query(:circuits)
     ["LAMPS", row] => :query(:lamps(parse_row(row)))
+    ["REPAIRS", direction] => :query(:repairs(parse_direction(direction)))
     ["SELECT", "off"] => :command(:select(none))
     ["SELECT", direction] => :command(:select(parse_direction(direction)))
     ["VISIBILITY", meters] => :command(:report_visibility(parse_number(meters)))
@@ -53,8 +54,8 @@ pub fn parse(line: [u8]) -> Request fails ParseError {
 }
 
 fn is_command(word: Str) -> Bool {
-  word is "STATUS" | "ROWS" | "CIRCUITS" | "LAMPS" | "SELECT" | "VISIBILITY" | "LIMIT" | "SIGNIN"
-    | "TAG" | "UNTAG"
+  word is "STATUS" | "ROWS" | "CIRCUITS" | "LAMPS" | "REPAIRS" | "SELECT" | "VISIBILITY" | "LIMIT"
+    | "SIGNIN" | "TAG" | "UNTAG"
 }
 
 fn parse_number(word: Str) -> Int { word.parse_digits(10) else fail ParseError.range }

@@ -4,6 +4,7 @@ import ./layout { Circuit, Direction, Lamp, Row }
 import ./outages { Outage }
 import ./patterns
 import ./protocol { Query }
+import ./repairs
 import ./usability
 
 pub fn answer(airfield: Airfield, query: Query) -> Text {
@@ -12,6 +13,8 @@ pub fn answer(airfield: Airfield, query: Query) -> Text {
     :rows => listing(Row.all.map(row => row_line(airfield, row)))
     :circuits => listing(layout.all_circuits().map(circuit => circuit_line(airfield, circuit)))
     :lamps(row) => listing(row.all_lamps().map(lamp => lamp_line(airfield, lamp)))
+    :repairs(direction) =>
+      listing(repairs.plan(airfield.outages, airfield.limits, direction).map(job_line))
   }
 }
 
@@ -66,4 +69,14 @@ fn lamp_line(airfield: Airfield, lamp: Lamp) -> Text {
   position = lamp.position()
   place = "circuit={circuit.supply.name} east={position.east} north={position.north}"
   "{lamp.row.name} {lamp.number} {condition} {place}"
+}
+
+// A job is written as the command that reports it done.
+fn job_line(job: Outage) -> Text {
+  match job {
+    :lamp(lamp) => "REPAIR LAMP {lamp.row.name} {lamp.number}"
+    :regulator(circuit) => "REPAIR REGULATOR {circuit.row.name} {circuit.supply.name}"
+    :supply(supply) => "REPAIR SUPPLY {supply.name}"
+    :tag(circuit) => "UNTAG {circuit.row.name} {circuit.supply.name}"
+  }
 }

@@ -38,6 +38,8 @@ pub fn pattern_of(outages: Set<Outage>, row: Row) -> List<Bool> {
 
 // A landing needs every row but the approach at the far end.
 pub spec fn allows_landing(outages: Set<Outage>, limits: Limits, direction: Direction) -> Bool {
+  opaque
+
   far_approach: Row = if direction is :eastbound { :approach27 } else { :approach09 }
   every row: Row {
     row == far_approach or patterns.meets(true_pattern(outages, row), limits.of(row))
@@ -50,4 +52,37 @@ pub fn is_usable(outages: Set<Outage>, limits: Limits, direction: Direction) -> 
   Row.all.all(row => {
     not row.serves(direction) or patterns.is_within(pattern_of(outages, row), limits.of(row))
   })
+}
+
+// No limits can close a runway that has nothing wrong with it.
+pub proof fn perfect_is_usable(outages: Set<Outage>, limits: Limits, direction: Direction) {
+  require outages.is_empty()
+
+  claim allows_landing(outages, limits, direction)
+}
+
+// A repair never closes the runway, and a failure never opens it.
+pub proof fn fewer_outages_never_hurt(
+  fewer: Set<Outage>,
+  more: Set<Outage>,
+  limits: Limits,
+  direction: Direction,
+) {
+  claim if more.has_all(fewer) and allows_landing(more, limits, direction) {
+    allows_landing(fewer, limits, direction)
+  }
+
+  if more.has_all(fewer) {
+    prove every row: Row {
+      if patterns.meets(true_pattern(more, row), limits.of(row)) {
+        patterns.meets(true_pattern(fewer, row), limits.of(row))
+      }
+    } by {
+      patterns.brighter_still_meets(
+        true_pattern(fewer, row),
+        true_pattern(more, row),
+        limits.of(row),
+      )
+    }
+  }
 }
