@@ -178,6 +178,17 @@ test "sending the listed repairs back makes the runway usable" {
   })
 }
 
+// ## Warnings
+
+test "a direction is marginal before it closes, even with the lights off" {
+  with_server(() => {
+    command("tower", ["FAIL LAMP approach27 12"])
+    expect status("09") == "usable" and status("27") == "marginal"
+    expect send("tower", "ROWS")
+      .ends_with("approach27 marginal dark=1/4 together=1/1 critical=11,13")
+  })
+}
+
 // ## Tags
 
 test "a tag kills a circuit at once, and only the electrician can take it off" {

@@ -52,6 +52,17 @@ pub fn is_within(pattern: [Bool], limit: Limit) -> Bool {
   dark_count(pattern) <= limit.total and longest_gap(pattern) <= limit.together
 }
 
+// Whether the row would be over its limit if the lamp at this index went dark.
+pub fn is_critical(pattern: [Bool], limit: Limit, at: Int) -> Bool {
+  require 0 <= at < pattern.size
+
+  claim result == not meets(pattern.with_item_at(at, true), limit)
+
+  var worse = copy pattern
+  worse[at] = true
+  not is_within(worse, limit)
+}
+
 // If the limit is one, as it is at first, a row that passes has no two dark neighbors.
 pub proof fn no_dark_neighbors(pattern: [Bool], limit: Limit, at: Size) {
   require meets(pattern, limit), limit.together == 1, at + 1 < pattern.size

@@ -23,8 +23,7 @@ fn listing(lines: [Text]) -> Text { "OK {lines.size}" + lines.map(line => "\n{li
 fn status(airfield: Airfield) -> Text {
   runway = airfield.direction?.label else "off"
   conditions = Direction.all.map(direction => {
-    is_usable = usability.is_usable(airfield.outages, airfield.limits, direction)
-    "{direction.label}={if is_usable { "usable" } else { "unusable" }}"
+    "{direction.label}={usability.condition(airfield.outages, airfield.limits, direction).name}"
   })
 
   dark = Row.all.sum(row => patterns.dark_count(usability.pattern_of(airfield.outages, row)))
@@ -35,10 +34,14 @@ fn status(airfield: Airfield) -> Text {
 fn row_line(airfield: Airfield, row: Row) -> Text {
   pattern = usability.pattern_of(airfield.outages, row)
   limit = airfield.limits.of(row)
-  condition = if patterns.is_within(pattern, limit) { "usable" } else { "unusable" }
+  condition = usability.row_condition(airfield.outages, airfield.limits, row)
   dark = "dark={patterns.dark_count(pattern)}/{limit.total}"
   together = "together={patterns.longest_gap(pattern)}/{limit.together}"
-  "{row.name} {condition} {dark} {together}"
+  line = "{row.name} {condition.name} {dark} {together}"
+  if condition is not :marginal { return line }
+
+  critical = usability.critical_lamps(airfield.outages, airfield.limits, row)
+  "{line} critical={critical.map(lamp => "{lamp.number}").join(",")}"
 }
 
 fn circuit_line(airfield: Airfield, circuit: Circuit) -> Text {

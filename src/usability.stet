@@ -1,7 +1,7 @@
 // Judges whether the lamps that are in service are enough to land by.
 must not panic
 
-import ./layout { Direction, Row, Supply }
+import ./layout { Direction, Lamp, Row, Supply }
 import ./outages { Outage, is_dark }
 import ./patterns { Limit }
 
@@ -52,6 +52,86 @@ pub fn is_usable(outages: Set<Outage>, limits: Limits, direction: Direction) -> 
   Row.all.all(row => {
     not row.serves(direction) or patterns.is_within(pattern_of(outages, row), limits.of(row))
   })
+}
+
+// ## Warnings
+
+// A marginal row or direction is usable, but one more failed lamp could end that.
+pub type Condition = usable | marginal | unusable
+
+// In a row that's within its limit, these are the lamps that it can't afford to lose.
+pub fn critical_lamps(outages: Set<Outage>, limits: Limits, row: Row) -> List<Lamp> {
+  claim every lamp: Lamp {
+    result.has(lamp)
+      == (lamp.row == row
+        and not patterns.meets(
+          true_pattern(outages, row).with_item_at(lamp.number - 1, true),
+          limits.of(row),
+        ))
+  }
+
+  pattern = pattern_of(outages, row)
+  row.all_lamps().filter(lamp => patterns.is_critical(pattern, limits.of(row), lamp.number - 1))
+}
+
+pub fn row_condition(outages: Set<Outage>, limits: Limits, row: Row) -> Condition {
+  if not patterns.is_within(pattern_of(outages, row), limits.of(row)) { return :unusable }
+  if critical_lamps(outages, limits, row).is_empty() { :usable } else { :marginal }
+}
+
+pub fn condition(outages: Set<Outage>, limits: Limits, direction: Direction) -> Condition {
+  claim (result is :unusable) == not allows_landing(outages, limits, direction)
+
+  // **No surprises.** One lamp never closes a direction that had no warning.
+  claim if result is :usable {
+    every lamp: Lamp, later: Set<Outage> {
+      if (every outage in later { outage == :lamp(lamp) or outages.has(outage) }) {
+        allows_landing(later, limits, direction)
+      }
+    }
+  }
+
+  if not is_usable(outages, limits, direction) { return :unusable }
+  is_marginal = Row.all.any(
+    row => row.serves(direction) and not critical_lamps(outages, limits, row).is_empty()
+  )
+  if is_marginal { return :marginal }
+
+  prove every lamp: Lamp, later: Set<Outage> {
+    if (every outage in later { outage == :lamp(lamp) or outages.has(outage) }) {
+      allows_landing(later, limits, direction)
+    }
+  } by {
+    spare_lamp_may_fail(outages, lamp, later, limits, direction)
+  }
+
+  :usable
+}
+
+// ## Lemmas
+
+proof fn spare_lamp_may_fail(
+  outages: Set<Outage>,
+  lamp: Lamp,
+  later: Set<Outage>,
+  limits: Limits,
+  direction: Direction,
+) {
+  require allows_landing(outages, limits, direction)
+  require every outage in later { outage == :lamp(lamp) or outages.has(outage) }
+
+  spec with_lamp = true_pattern(outages, lamp.row).with_item_at(lamp.number - 1, true)
+
+  require not lamp.row.serves(direction) or patterns.meets(with_lamp, limits.of(lamp.row))
+
+  claim allows_landing(later, limits, direction)
+
+  prove every row: Row {
+    if row.serves(direction) { patterns.meets(true_pattern(later, row), limits.of(row)) }
+  } by {
+    spec darker = if row == lamp.row { with_lamp } else { true_pattern(outages, row) }
+    patterns.brighter_still_meets(true_pattern(later, row), darker, limits.of(row))
+  }
 }
 
 // No limits can close a runway that has nothing wrong with it.

@@ -1,4 +1,4 @@
-import ./layout { Circuit, Lamp }
+import ./layout { Circuit }
 
 fn failed(row: Row, numbers: [Int]) -> Set<Outage> {
   Set.of(numbers.map(number => Outage.lamp(Lamp { row, number })))
@@ -26,4 +26,19 @@ test "a lamp with four things wrong counts once" {
   circuit = Circuit { row: :north, supply: :a }
   outages.extend([:regulator(circuit), :tag(circuit), :supply(:a)])
   expect patterns.dark_count(pattern_of(outages, :north)) == 16
+}
+
+test "the neighbors of a dark lamp are critical, and at the total limit every working lamp is" {
+  expect condition(Set(), Limits {}, :eastbound) is :usable
+  expect condition(failed(:north, [7]), Limits {}, :eastbound) is :marginal
+  expect critical_lamps(failed(:north, [1, 7]), Limits {}, :north).map(lamp => lamp.number)
+    == [2, 6, 8]
+  expect critical_lamps(failed(:north, [1, 3, 5, 7]), Limits {}, :north).size == 27
+}
+
+test "a lamp that would join two gaps is critical" {
+  limits = Limits { by_row: Map.of_pairs([(Row.center, Limit { total: 8, together: 2 })]) }
+  expect row_condition(failed(:center, [4, 7]), limits, :center) is :usable
+  expect critical_lamps(failed(:center, [4, 6]), limits, :center)
+    == [Lamp { row: :center, number: 5 }]
 }
