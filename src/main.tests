@@ -1,7 +1,7 @@
 // These tests run the real main on a simulated network, disk and clock.
 import tasks
 import server/scenarios {
-  checkpoint, power_loss, send_sigterm, set_disk_fault, start, wait, write_bytes,
+  checkpoint, power_loss, send_sigterm, set_disk_fault, start, wait, write_bytes, write_bytes_until,
 }
 
 with scenarios
@@ -189,6 +189,45 @@ test "a direction is marginal before it closes, even with the lights off" {
   })
 }
 
+// Returns the events that have arrived, waiting a second for more.
+fn events(connection: Str) -> List<Text> {
+  write_bytes_until(connection, "", 1s, _ => false)
+    .bytes()
+    .utf8_lossy()
+    .lines()
+    .map(line => copy line)
+}
+
+test "a watcher who has been quiet for hours is told of each change, and can still send commands" {
+  with_server(() => {
+    expect send("electrician", "WATCH").lines()
+      == ["OK", "EVENT runway=off state=off visibility=0 brightness=5 09=usable 27=usable dark=0"]
+    wait(3h, jumps: 10)
+
+    command("tower", ["SELECT 09"])
+    wait(3s)
+    command("tower", ["FAIL LAMP south 9", "FAIL LAMP south 9", "FAIL LAMP south 10"])
+    expect events("electrician") == [
+      "EVENT runway=09 state=ramping visibility=0 brightness=5 09=usable 27=usable dark=0",
+      "EVENT runway=09 state=usable visibility=0 brightness=5 09=usable 27=usable dark=0",
+      "EVENT runway=09 state=usable visibility=0 brightness=5 09=marginal 27=marginal dark=1",
+      "EVENT runway=09 state=unusable visibility=0 brightness=5 09=unusable 27=unusable dark=2",
+    ]
+    expect send("electrician", "REPAIRS 09") == "OK 1\nREPAIR LAMP south 10"
+  })
+}
+
+test "after changes that race, a watcher's last event is the true status" {
+  with_server(() => {
+    _ = send("electrician", "WATCH")
+    simulate(only: [], () => {
+      _ = tasks.map_index(3, i => command("panel-{i}", ["FAIL LAMP center {i + 1}"]))
+    })
+
+    expect events("electrician").last() == send("tower", "STATUS").replace("OK", "EVENT")
+  })
+}
+
 // ## Tags
 
 test "a tag kills a circuit at once, and only the electrician can take it off" {
@@ -278,8 +317,9 @@ test "a change that can't be saved isn't confirmed or shown" {
   })
 }
 
-test "a shutdown doesn't wait for an idle panel" {
+test "a shutdown doesn't wait for an idle panel or a watcher" {
   with_server(() => {
+    _ = send("electrician", "WATCH")
     command("tower", ["VISIBILITY 9000"])
     since = checkpoint()
     send_sigterm()

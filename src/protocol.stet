@@ -9,6 +9,7 @@ import ./patterns { Limit }
 pub type Request =
   | query(Query)
   | command(Command)
+  | watch
   | sign_in(token: Text)
   | tag(Circuit)
   | untag(Circuit)
@@ -45,6 +46,7 @@ pub fn parse(line: [u8]) -> Request fails ParseError {
     ["LIMIT", row, total, together] => :command(parse_limit(parse_row(row), total, together))
     ["FAIL", ..] => :command(:fail_part(parse_part(words[1..])))
     ["REPAIR", ..] => :command(:repair(parse_part(words[1..])))
+    ["WATCH"] => :watch
     ["SIGNIN", token] => :sign_in(token)
     ["TAG", row, supply] => :tag(parse_circuit(row, supply))
     ["UNTAG", row, supply] => :untag(parse_circuit(row, supply))
@@ -55,7 +57,7 @@ pub fn parse(line: [u8]) -> Request fails ParseError {
 
 fn is_command(word: Str) -> Bool {
   word is "STATUS" | "ROWS" | "CIRCUITS" | "LAMPS" | "REPAIRS" | "SELECT" | "VISIBILITY" | "LIMIT"
-    | "SIGNIN" | "TAG" | "UNTAG"
+    | "SIGNIN" | "TAG" | "UNTAG" | "WATCH"
 }
 
 fn parse_number(word: Str) -> Int { word.parse_digits(10) else fail ParseError.range }

@@ -20,7 +20,7 @@ pub fn answer(airfield: Airfield, query: Query) -> Text {
 
 fn listing(lines: [Text]) -> Text { "OK {lines.size}" + lines.map(line => "\n{line}").join("") }
 
-fn status(airfield: Airfield) -> Text {
+pub fn status(airfield: Airfield) -> Text {
   runway = airfield.direction?.label else "off"
   conditions = Direction.all.map(direction => {
     "{direction.label}={usability.condition(airfield.outages, airfield.limits, direction).name}"

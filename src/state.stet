@@ -25,3 +25,8 @@ pub fn change(apply: pure fn(edit Airfield) uses nothing) {
     apply(edit state.airfield)
   })
 }
+
+// The watch is due once the airfield differs from `seen`.
+pub fn watch_for_change(seen: Airfield) -> saved_state.Watch {
+  database.watch(state => state.airfield != seen)
+}

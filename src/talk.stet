@@ -19,7 +19,11 @@ pub const options: listener.Options = listener.Options {
 }
 
 // What a connection remembers between requests.
-type Session { electrician: Electrician? = none }
+type Session {
+  electrician: Electrician? = none,
+  // The status that a watcher was last sent. It's none for other callers.
+  last_event: Text? = none,
+}
 
 type Denial =
   | denied  // Only the electrician may do that.
@@ -28,8 +32,7 @@ type Denial =
 pub fn handle_connection(edit connection: listener.Connection, tokens: config.Tokens) {
   var session = Session {}
   loop {
-    connection.mark_idle()  // A shutdown doesn't wait for a connection that is between requests.
-    line = connection.read_line(max_line_size)
+    line = session.next_line(edit connection)
     reply = session.respond(protocol.parse(line), connection.socket, tokens) catch e {
       match e {
         // The caller may be speaking another protocol, so its later lines mustn't run as commands.
@@ -48,10 +51,35 @@ pub fn handle_connection(edit connection: listener.Connection, tokens: config.To
   }
 }
 
+// Waits for a request, and meanwhile sends a watcher each new status. One that falls behind skips
+// to the latest, so it holds nobody up.
+fn Session.next_line(edit self, edit connection: listener.Connection) -> List<u8> {
+  connection.mark_idle()  // A shutdown doesn't wait for a connection that is between requests.
+  if @last_event is none { return connection.read_line(max_line_size) }
+
+  loop {
+    airfield = state.current()
+    status = reports.status(airfield)
+    if @last_event != status {
+      connection.send("EVENT {status}\n")
+      connection.mark_idle()
+      @last_event = status
+    }
+
+    news = state.watch_for_change(airfield) catch e {
+      Log.line("can't watch the airfield: {e}")
+      fail listener.EndReason.aborted
+    }
+
+    return connection.read_line_or(max_line_size, news.key, () => news.is_due()) else continue
+  }
+}
+
 fn Session.respond(edit self, request: Request, socket: net.Conn, tokens: config.Tokens) -> Text {
   match request {
     :query(query) => return reports.answer(state.current(), query)
     :command(command) => state.change(airfield => obey(edit airfield, command))
+    :watch => @last_event = ""  // This matches no status, so the first event follows at once.
     :sign_in(token) => @electrician = sign_in.verify(socket, token, tokens) else fail Denial.token
     :tag(circuit) => {
       electrician = @electrician else fail Denial.denied
