@@ -317,6 +317,19 @@ test "a change that can't be saved isn't confirmed or shown" {
   })
 }
 
+test "a ramp that the disk holds up isn't called usable, and finishes once the disk has room" {
+  with_server(() => {
+    command("tower", ["SELECT 09"])
+    set_disk_fault(:full)
+    wait(10s)
+    expect status("state") == "ramping"
+
+    set_disk_fault(:ok)
+    wait(10s)
+    expect status("state") == "usable"
+  })
+}
+
 test "a shutdown doesn't wait for an idle panel or a watcher" {
   with_server(() => {
     _ = send("electrician", "WATCH")

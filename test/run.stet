@@ -1,0 +1,74 @@
+// Runs the built server at its worst: every lamp fails while 200 panels watch, and then the server
+// is killed. Its path is in PROGRAM, and a free port in PORT.
+import exec
+import net
+import settings
+import server/listener
+
+const rows: List<(Text, Int)> = [
+  ("approach09", 30),
+  ("threshold09", 12),
+  ("north", 31),
+  ("center", 59),
+  ("south", 31),
+  ("threshold27", 12),
+  ("approach27", 30),
+]
+
+fn start_server(port: net.Port) -> exec.Child {
+  program = Env.get("PROGRAM") else panic("PROGRAM isn't set")
+  command = exec.any_program(program, ["--listen", "127.0.0.1:{port}"])
+  :started(server) = exec.start(command, exec.Start { output: :pipe, error: :inherit })
+    else panic("the server didn't start")
+  if Exec.stream(server, :output)?.next() is none { panic("the server didn't start") }
+  server
+}
+
+type Panel { socket: net.Conn, connection: listener.Connection }
+
+fn Panel.new(port: net.Port) -> Panel {
+  socket = net.connect("127.0.0.1", port)
+  connection = listener.wrap_outgoing(socket.id(), 60s)
+  Panel { socket, connection }
+}
+
+fn Panel.read(edit self) -> Text { @connection.read_line(1_024).utf8_lossy() }
+
+fn Panel.ask(edit self, request: Str, expected: Str) {
+  @connection.send("{request}\n")
+  reply = @read()
+  if reply != expected { panic("{request} got {reply}") }
+}
+
+fn main() {
+  port = settings.port("PORT") else panic("PORT isn't set")
+  first = start_server(port)
+  var watchers = List<Panel>()
+  for _ in 0..200 {
+    var watcher = Panel(port)
+    watcher.ask("WATCH", "OK")
+    watchers.push(watcher)
+  }
+
+  var tower = Panel(port)
+  tower.ask("SELECT 09", "OK")
+  for (row, lamps) in rows {
+    for number in 1..=lamps { tower.ask("FAIL LAMP {row} {number}", "OK") }
+  }
+
+  for edit watcher in watchers {
+    while not watcher.read().ends_with("dark=205") {}
+  }
+
+  _ = exec.stop(first, :kill, 10s)
+  second = start_server(port)
+  var electrician = Panel(port)
+
+  // Runway 09 has 175 lamps, and the limits let 22 of them stay dark.
+  electrician.ask("REPAIRS 09", "OK 153")
+  jobs = List.filled_by(153, _ => electrician.read())
+  for job in jobs { electrician.ask(job, "OK") }
+
+  electrician.ask("REPAIRS 09", "OK 0")
+  if exec.stop(second, :term, 10s) is not :exited(0) { panic("the server didn't stop cleanly") }
+}
