@@ -1,3 +1,78 @@
 # Island Airfield Lighting
 
-A TCP server that plays a runway's lighting regulators and lamps for a tower panel.
+A TCP server that plays a runway's lighting regulators and lamps for a tower panel. Callers select the landing direction, report the visibility, and fail lamps or power supplies. The server ramps the circuits, judges the dark lamps against your limits, warns before the runway closes, and lists the repairs that would reopen it.
+
+## Running it
+
+    stet build
+    ELECTRICIAN_TOKENS=nikos:put-a-long-random-token-here tmp/main --listen 127.0.0.1:9000 --data data
+
+Everything is saved in the `--data` folder. Tags need the token. Anyone who can reach the port can do all the rest, and nothing is encrypted, so keep it on a network that you trust.
+
+Connect with any line-based client, such as `nc 127.0.0.1 9000`. The lines marked `>` are yours:
+
+    > VISIBILITY 1200
+    OK
+    > SELECT 09
+    OK
+    > FAIL LAMP north 7
+    OK
+    > FAIL LAMP north 8
+    OK
+    > STATUS
+    OK runway=09 state=unusable visibility=1200 brightness=4 09=unusable 27=unusable dark=2
+    > REPAIRS 09
+    OK 1
+    REPAIR LAMP north 8
+
+## The airfield
+
+Runway 09/27 is 1,800 m long. Each row has two circuits: `a` feeds its odd lamps from supply `a`, and `b` its even lamps from supply `b`. A lamp is *dark* if it has failed, or if its circuit is tagged or has lost its regulator or supply. Being switched off doesn't count.
+
+| Row | Lamps | Spacing | Needed for | First limits: total, together |
+|-|-|-|-|-|
+| `approach09`, `approach27` | 30 each | 30 m | its own direction | 4, 1 |
+| `threshold09`, `threshold27` | 12 each | 4 m | both | 1, 1 |
+| `north`, `south` (the edges) | 31 each | 60 m | both | 4, 1 |
+| `center` | 59 | 30 m | both | 8, 1 |
+
+| Visibility in meters | under 800 | from 800 | from 1,500 | from 3,000 | from 5,000 |
+|-|-|-|-|-|-|
+| Brightness step | 5 | 4 | 3 | 2 | 1 |
+
+Circuits move one step every half second. When the direction changes, the old approach fades out before the new one starts.
+
+## The protocol
+
+A request is one line. The reply is `OK`, `OK …` or `ERR word`, and a listing is `OK n` followed by n lines.
+
+| Request | What it does |
+|-|-|
+| `SELECT 09`, `SELECT 27`, `SELECT off` | Chooses the landing direction, or switches the lights off |
+| `VISIBILITY meters` | Reports the visibility |
+| `FAIL part`, `REPAIR part` | The part is `LAMP north 7`, `REGULATOR north a` or `SUPPLY a` |
+| `LIMIT row total together` | Sets how many of the row's lamps may be dark in all, and how many next to each other |
+| `SIGNIN token` | Makes this connection the electrician's |
+| `TAG row a`, `UNTAG row a` | Hangs a maintenance tag on a circuit, or takes it off. For the electrician only |
+| `STATUS` | One line, as above |
+| `WATCH` | From now on, also sends `EVENT` and the status line: at once, and whenever it changes |
+| `ROWS` | Lists each row, as in `north marginal dark=1/4 together=1/1 critical=6,8` |
+| `CIRCUITS` | Lists each circuit, as in `north a step=2 target=4 supply=ok regulator=ok tagged=no` |
+| `LAMPS row` | Lists each lamp as `lit`, `off`, `unpowered` or `failed`, with its circuit, and its place in meters from threshold 09 |
+| `REPAIRS 09`, `REPAIRS 27` | Lists the jobs that would make that direction usable, each as the command that reports it done |
+
+In the status line, `state` is for the tower, and is about the selected direction: `off`, `ramping`, `usable` or `unusable`. `09` and `27` are for the electrician, and are judged even with the lights off: `usable`, `marginal` or `unusable`. Marginal is still usable, but one more failed lamp could end that. `ROWS` names those lamps as `critical`.
+
+The errors are `args` (the wrong words), `range` (a bad number), `missing` (no such row, lamp, circuit or direction) and `denied` (not signed in). These also close the connection: `unknown` (no such command), `token` (a wrong one), `long` (a line over 1,024 bytes), `full` (too many callers) and `down`. After `down` or no reply, a change may or may not have been saved, and it's safe to send it again.
+
+## What's proved
+
+- The approach lights for opposite directions are never on together.
+- A tagged circuit is dead, and no command that's open to the tower takes its tag off.
+- A direction is called unusable exactly when a row that it needs is over one of its limits. Each dark lamp counts once, and neighbors are the lamps next to each other on the ground, whichever circuits feed them.
+- The tower is told `usable` only once every working circuit that it needs is at the step for the visibility.
+- Doing the listed repairs brings the direction within its limits, and skipping any one of them doesn't.
+- One failed lamp never closes a direction that wasn't marginal.
+- Worse visibility never calls for dimmer lights, and a ramp never jumps a step or moves away from its target.
+
+Those are about the state and the judgments. The rest is only tested: reading commands and wording replies, signing in, the ramps' timing and that they finish, that the repairs change the fewest lamps, that a marginal warning is never a false alarm, events, callers acting at once, and that a confirmed tag survives crashes and power failures.
