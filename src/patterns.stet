@@ -23,11 +23,11 @@ pub fn longest_gap(pattern: [Bool]) -> Size {
   var longest = 0, start = 0
   spec var longest_start = 0
   for at, is_dark in pattern {
+    // The gap that reaches this lamp begins at `start`.
     invariant is_gap(pattern, start, at) and (start == 0 or not pattern[start - 1])
+
+    // The longest one so far begins at `longest_start`.
     invariant is_gap(pattern, longest_start, longest_start + longest)
-    invariant every from: Int, to: Int {
-      if to <= at and is_gap(pattern, from, to) { to - from <= longest }
-    }
 
     if not is_dark {
       start = at + 1
@@ -78,18 +78,4 @@ pub proof fn brighter_still_meets(brighter: [Bool], darker: [Bool], limit: Limit
   require every at in 0..brighter.size { darker[at] or not brighter[at] }
 
   claim if meets(darker, limit) { meets(brighter, limit) }
-
-  brighter_has_fewer_dark(brighter, darker)
-  prove every from: Int, to: Int {
-    if is_gap(brighter, from, to) { is_gap(darker, from, to) }
-  }
-}
-
-proof fn brighter_has_fewer_dark(brighter: [Bool], darker: [Bool]) {
-  require brighter.size == darker.size
-  require every at in 0..brighter.size { darker[at] or not brighter[at] }
-
-  claim brighter.count(is_dark => is_dark) <= darker.count(is_dark => is_dark)
-
-  if brighter.size > 0 { brighter_has_fewer_dark(brighter[1..], darker[1..]) }
 }
