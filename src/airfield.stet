@@ -5,7 +5,7 @@ must not panic
 import server/store
 import ./brightness { Step, Visibility }
 import ./layout { Circuit, Direction, Row }
-import ./outages { Fault, Outage, can_energize }
+import ./outages { Fault, Outage, can_energize, cuts }
 import ./patterns { Limit }
 import ./sign_in { Electrician }
 import ./usability { Limits }
@@ -22,6 +22,16 @@ pub type Airfield {
     or (every circuit, step in @steps { circuit.row is not :approach27 or step == 0 })
   // A circuit that is tagged, or has lost its supply or its regulator, is dead.
   claim every circuit, step in @steps { step == 0 or can_energize(@outages, circuit) }
+  // Only `untag`, which takes an Electrician, removes a tag.
+  claim every method except [untag, clear_outage] {
+    every circuit: Circuit {
+      if (old self).is_tagged(circuit) { @is_tagged(circuit) }
+    }
+  }
+  // Only a ramp raises a circuit's step.
+  claim every method except [ramp] {
+    every circuit: Circuit { @step(circuit) <= (old self).step(circuit) }
+  }
 
 pub Airfield is store.Row
 
@@ -43,17 +53,50 @@ pub fn Airfield.set_limit(edit self, row: Row, limit: Limit) {
 
 // ## Outages
 
+// The direction, the visibility and the limits are as they were.
+spec fn keeps_settings(before: Airfield, after: Airfield) -> Bool {
+  after.direction == before.direction
+    and after.visibility == before.visibility
+    and identical(after.limits, before.limits)
+}
+
+pub spec fn keeps_steps(before: Airfield, after: Airfield) -> Bool {
+  every circuit: Circuit { after.step(circuit) == before.step(circuit) }
+}
+
+// This outage is recorded, the circuits that it cuts are dead, and nothing else has changed.
+pub spec fn adds_only(before: Airfield, after: Airfield, outage: Outage) -> Bool {
+  keeps_settings(before, after)
+    and (every other: Outage {
+      after.outages.has(other) == (other == outage or before.outages.has(other))
+    })
+    and every circuit: Circuit {
+      after.step(circuit) == if cuts(outage, circuit) { 0 } else { before.step(circuit) }
+    }
+}
+
+// This outage is gone, and nothing else has changed.
+pub spec fn clears_only(before: Airfield, after: Airfield, outage: Outage) -> Bool {
+  keeps_settings(before, after) and keeps_steps(before, after) and every other: Outage {
+    after.outages.has(other) == (other != outage and before.outages.has(other))
+  }
+}
+
 pub fn Airfield.fail_part(edit self, fault: Fault) { @add_outage(fault) }
 
 pub fn Airfield.repair(edit self, fault: Fault) { @clear_outage(fault) }
 
 pub fn Airfield.tag(edit self, _by: Electrician, circuit: Circuit) {
   claim @is_tagged(circuit) and @step(circuit) == 0
+  claim adds_only(old self, self, :tag(circuit))
 
   @add_outage(:tag(circuit))
 }
 
 pub fn Airfield.untag(edit self, _by: Electrician, circuit: Circuit) {
+  // The other tags stay on, a broken part stays broken, and the circuit waits for a ramp.
+  claim clears_only(old self, self, :tag(circuit))
+
   @clear_outage(:tag(circuit))
 }
 
@@ -61,18 +104,14 @@ pub fn Airfield.is_tagged(self, circuit: Circuit) -> Bool { @outages.has(:tag(ci
 
 // A circuit that this cuts off goes dead at once, without a ramp.
 fn Airfield.add_outage(edit self, outage: Outage) {
-  claim every other: Outage {
-    @outages.has(other) == (other == outage or (old @outages).has(other))
-  }
+  claim adds_only(old self, self, outage)
 
   @outages.add(outage)
   @steps.retain((circuit, _) => can_energize(@outages, circuit))
 }
 
 fn Airfield.clear_outage(edit self, outage: Outage) {
-  claim every other: Outage {
-    @outages.has(other) == (other != outage and (old @outages).has(other))
-  }
+  claim clears_only(old self, self, outage)
 
   @outages.swap_remove(outage)
 }

@@ -3,8 +3,8 @@ import error
 import net
 import server/config
 import server/listener
-import ./airfield { Airfield }
-import ./layout { Circuit }
+import ./airfield { Airfield, adds_only, clears_only, keeps_steps }
+import ./layout { Circuit, Row }
 import ./protocol { Command, ParseError, Request }
 import ./reports
 import ./sign_in { Electrician }
@@ -94,7 +94,31 @@ fn Session.respond(edit self, request: Request, socket: net.Conn, tokens: config
   "OK"
 }
 
+// All that a command does to the airfield.
+spec fn is_effect_of(command: Command, before: Airfield, after: Airfield) -> Bool {
+  if command is :fail_part(fault) { return adds_only(before, after, fault) }
+  if command is :repair(fault) { return clears_only(before, after, fault) }
+
+  direction = if command is :select(chosen) { chosen } else { before.direction }
+  visibility = if command is :report_visibility(meters) { meters } else { before.visibility }
+  after.direction == direction
+    and after.visibility == visibility
+    and identical(after.outages, before.outages)
+    and keeps_steps(before, after)
+    and every row: Row {
+      after.limits.of(row) == match command {
+        :set_limit(named, limit) if named == row => limit
+        else => before.limits.of(row)
+      }
+    }
+}
+
 fn obey(edit airfield: Airfield, command: Command) {
+  claim is_effect_of(command, old airfield, airfield)
+
+  // No command turns a circuit up. That's left to the ramp, and its interlock.
+  claim every circuit: Circuit { airfield.step(circuit) <= (old airfield).step(circuit) }
+
   // Nothing that the tower can send takes a tag off, or puts current in a tagged circuit.
   claim every circuit: Circuit {
     if (old airfield).is_tagged(circuit) {
