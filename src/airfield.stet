@@ -4,7 +4,7 @@ must not panic
 
 import server/store
 import ./brightness { Step, Visibility }
-import ./layout { Circuit, Direction, Row }
+import ./layout { Circuit, Direction, Row, far_approach }
 import ./outages { Fault, Outage, can_energize, cuts }
 import ./patterns { Limit }
 import ./sign_in { Electrician }
@@ -123,13 +123,36 @@ pub fn Airfield.brightness(self) -> Step { brightness.step_for(@visibility) }
 
 pub fn Airfield.step(self, circuit: Circuit) -> Step { @steps.get(circuit) else 0 }
 
+// A circuit is wanted if the selected direction needs it and nothing has cut it off.
+spec fn Airfield.wants(self, circuit: Circuit) -> Bool {
+  @direction is some(direction)
+    and circuit.row != far_approach(direction)
+    and every outage in @outages { not cuts(outage, circuit) }
+}
+
+// Each wanted circuit is at the step for the visibility, and all the others are off.
+spec fn Airfield.is_settled(self) -> Bool {
+  every circuit: Circuit {
+    @step(circuit) == if @wants(circuit) { brightness.step_for(@visibility) } else { 0 }
+  }
+}
+
 // The step at which a circuit will settle.
 pub fn Airfield.target(self, circuit: Circuit) -> Step {
+  claim result == if @wants(circuit) { brightness.step_for(@visibility) } else { 0 }
+
+  // No light invites a plane to a runway that's switched off, or to its wrong end.
+  claim if @direction is none { result == 0 }
+  claim if circuit.row is :approach09 and @direction != :eastbound { result == 0 }
+  claim if circuit.row is :approach27 and @direction != :westbound { result == 0 }
+
   direction = @direction else return 0
   if circuit.row.serves(direction) and can_energize(@outages, circuit) { @brightness() } else { 0 }
 }
 
 pub fn Airfield.is_steady(self) -> Bool {
+  claim result == @is_settled()
+
   layout.all_circuits().all(circuit => @step(circuit) == @target(circuit))
 }
 
@@ -146,9 +169,19 @@ fn Airfield.next_step(self, circuit: Circuit) -> Step {
   step
 }
 
+spec fn Airfield.is_on(self, row: Row) -> Bool {
+  @step(Circuit { row, supply: :a }) > 0 or @step(Circuit { row, supply: :b }) > 0
+}
+
+// Whether this circuit lights an approach, and the opposite one is on.
+spec fn Airfield.is_opposed(self, circuit: Circuit) -> Bool {
+  (circuit.row is :approach09 and @is_on(:approach27))
+    or (circuit.row is :approach27 and @is_on(:approach09))
+}
+
 // Moves each circuit one step toward its target.
 pub fn Airfield.ramp(edit self) {
-  claim identical(@outages, old @outages)
+  claim identical(@outages, old @outages) and keeps_settings(old self, self)
 
   // **Ramping.** No circuit jumps a step, or moves away from its target.
   claim every circuit: Circuit {
@@ -158,9 +191,39 @@ pub fn Airfield.ramp(edit self) {
       and min(before, @target(circuit)) <= after <= max(before, @target(circuit))
   }
 
+  // Each circuit that's off its target moves, unless it's an approach that has to wait its turn.
+  claim every circuit: Circuit {
+    spec before = (old self).step(circuit)
+    spec is_waiting = before < @target(circuit) and (old self).is_opposed(circuit)
+    (@step(circuit) == before) == (before == @target(circuit) or is_waiting)
+  }
+
   steps = Map.of(layout.all_circuits(), circuit => (circuit, @next_step(circuit)))
   prove every circuit: Circuit { steps.get(circuit) == @next_step(circuit) }
   @steps = steps
+}
+
+// **Settling.** From any state, ten ramps are enough: five to fade out, and five to come up. The
+// server doesn't call this. It's a function because a lemma can't call `ramp`.
+pub fn settles_in_ten_ramps(start: Airfield) -> Bool {
+  claim result
+
+  var airfield = copy start
+  for done in 0..10 {
+    invariant every circuit: Circuit {
+      spec target = airfield.target(circuit)
+      min(target, done - 5) <= airfield.step(circuit) <= max(target, 5 - done)
+    }
+
+    airfield.ramp()
+  }
+
+  airfield.is_steady()
+}
+
+// The interlock again, in terms of the steps that callers are shown.
+pub proof fn one_approach_at_most(airfield: Airfield) {
+  claim not airfield.is_on(:approach09) or not airfield.is_on(:approach27)
 }
 
 // **Tags.** Whatever state the airfield is in, there's no current in a tagged circuit.
@@ -180,13 +243,10 @@ pub fn Airfield.verdict(self) -> Verdict {
   }
 
   // No plane is sent to a dark runway: every circuit that the judgment counted on is at full
-  // strength for the visibility.
-  claim if result is :usable and @direction is some(direction) {
-    every circuit: Circuit {
-      if circuit.row.serves(direction) and can_energize(@outages, circuit) {
-        @step(circuit) == brightness.step_for(@visibility)
-      }
-    }
+  // strength for the visibility, and the far approach is off. Nor is one kept waiting after that.
+  claim if @direction is some(direction) {
+    (result is :usable)
+      == (usability.allows_landing(@outages, @limits, direction) and @is_settled())
   }
 
   direction = @direction else return :off

@@ -21,7 +21,14 @@ pub table Row | lamps: Size | only_for: Direction? {
   approach27  | 30          | :westbound
 }
 
+// The one row that a landing in this direction doesn't need. Only claims use it.
+pub spec fn far_approach(direction: Direction) -> Row {
+  if direction is :eastbound { :approach27 } else { :approach09 }
+}
+
 pub fn Row.serves(self, direction: Direction) -> Bool {
+  claim result == (self != far_approach(direction))
+
   @only_for is none or @only_for == direction
 }
 

@@ -1,7 +1,7 @@
 // Judges whether the lamps that are in service are enough to land by.
 must not panic
 
-import ./layout { Direction, Lamp, Row, Supply }
+import ./layout { Direction, Lamp, Row, Supply, far_approach }
 import ./outages { Outage, is_dark }
 import ./patterns { Limit }
 
@@ -40,9 +40,8 @@ pub fn pattern_of(outages: Set<Outage>, row: Row) -> List<Bool> {
 pub spec fn allows_landing(outages: Set<Outage>, limits: Limits, direction: Direction) -> Bool {
   opaque
 
-  far_approach: Row = if direction is :eastbound { :approach27 } else { :approach09 }
   every row: Row {
-    row == far_approach or patterns.meets(true_pattern(outages, row), limits.of(row))
+    row == far_approach(direction) or patterns.meets(true_pattern(outages, row), limits.of(row))
   }
 }
 
