@@ -5,7 +5,11 @@ must not panic
 // How many of a row's lamps may be dark in all, and how many of those may be next to each other.
 pub data Limit { total: Size, together: Size }
 
-pub fn dark_count(pattern: [Bool]) -> Int { pattern.count(is_dark => is_dark) }
+pub fn dark_count(pattern: [Bool]) -> Int {
+  claim result == pattern.count_of(true)
+
+  pattern.count(is_dark => is_dark)
+}
 
 spec fn is_gap(pattern: [Bool], from: Int, to: Int) -> Bool {
   0 <= from <= to <= pattern.size and every at in from..to { pattern[at] }

@@ -22,27 +22,60 @@ fn picture(airfield: Airfield, row: Row) -> Text {
     .join("")
 }
 
-test "ROWS and STATUS agree with a walk along the ground" (airfield: Airfield) {
-  var closed = List<Row>(), all_dark = 0
-  for index, line in listed(airfield, :rows) {
-    row = Row.all[index]
-    limit = airfield.limits.of(row)
-    seen = picture(airfield, row)
-    dark = seen.count("x")
-    together = seen.split('.').map(gap => gap.size).max() else 0
-    expect line.starts_with("{row.name} ")
-    expect field(line, "dark") == "{dark}/{limit.total}"
-    expect field(line, "together") == "{together}/{limit.together}"
-    expect line.contains(" unusable ") == (dark > limit.total or together > limit.together)
+fn longest_run(seen: Str) -> Int { seen.split('.').map(gap => gap.size).max() else 0 }
 
-    if line.contains(" unusable ") { closed.push(row) }
-    all_dark += dark
+fn is_over(seen: Str, limit: patterns.Limit) -> Bool {
+  seen.count("x") > limit.total or longest_run(seen) > limit.together
+}
+
+// The line that ROWS should have for a row that looks like this.
+fn expected_line(row: Row, seen: Str, limit: patterns.Limit) -> Text {
+  counts = "dark={seen.count("x")}/{limit.total} together={longest_run(seen)}/{limit.together}"
+  if is_over(seen, limit) { return "{row.name} unusable {counts}" }
+
+  var critical = List<Text>()
+  for at in 0..seen.size {
+    if is_over("{seen[..at]}x{seen[at + 1..]}", limit) { critical.push("{at + 1}") }
   }
 
+  if critical.is_empty() { return "{row.name} usable {counts}" }
+  "{row.name} marginal {counts} critical={critical.join(",")}"
+}
+
+fn check_against_a_walk(airfield: Airfield) {
+  rows = Row.all.map(row => expected_line(row, picture(airfield, row), airfield.limits.of(row)))
+  expect listed(airfield, :rows) == rows
+
   line = status(airfield)
-  expect field(line, "dark") == "{all_dark}"
-  expect (field(line, "09") == "unusable") == closed.any(row => row is not :approach27)
-  expect (field(line, "27") == "unusable") == closed.any(row => row is not :approach09)
+  expect field(line, "dark") == "{Row.all.sum(row => picture(airfield, row).count("x"))}"
+  for (direction, far_end) in [("09", "approach27"), ("27", "approach09")] {
+    needed = rows.filter(row => not row.starts_with(far_end)).join("\n")
+    worst = ["unusable", "marginal", "usable"].first_where(word => needed.contains(" {word} "))
+    expect field(line, direction) == worst
+  }
+}
+
+test "ROWS and STATUS agree with a walk along the ground" (airfield: Airfield) {
+  check_against_a_walk(airfield)
+}
+
+// A drawn limit is seldom close enough to the count to make a row marginal.
+test "they agree with each limit just under, at and over a row's count" (
+  row: Row,
+  failed: [Bool; 59],
+) {
+  var airfield = Airfield()
+  for lamp in row.all_lamps() {
+    if failed[lamp.number - 1] { airfield.fail_part(:lamp(lamp)) }
+  }
+
+  seen = picture(airfield, row)
+  for total in max(seen.count("x") - 1, 0)..=seen.count("x") + 1 {
+    for together in max(longest_run(seen) - 1, 0)..=longest_run(seen) + 2 {
+      airfield.set_limit(row, patterns.Limit { total, together })
+      check_against_a_walk(airfield)
+    }
+  }
 }
 
 test "a marginal direction has a lamp that would close it" (

@@ -74,8 +74,33 @@ pub fn critical_lamps(outages: Set<Outage>, limits: Limits, row: Row) -> List<La
 }
 
 pub fn row_condition(outages: Set<Outage>, limits: Limits, row: Row) -> Condition {
+  spec pattern = true_pattern(outages, row)
+  claim (result is :unusable) == not patterns.meets(pattern, limits.of(row))
+  claim if result is not :unusable {
+    (result is :marginal) == any lamp: Lamp {
+      lamp.row == row
+        and not patterns.meets(pattern.with_item_at(lamp.number - 1, true), limits.of(row))
+    }
+  }
+
   if not patterns.is_within(pattern_of(outages, row), limits.of(row)) { return :unusable }
   if critical_lamps(outages, limits, row).is_empty() { :usable } else { :marginal }
+}
+
+// Whether the direction is closed once this lamp has failed as well.
+spec fn would_close(
+  outages: Set<Outage>,
+  lamp: Lamp,
+  limits: Limits,
+  direction: Direction,
+) -> Bool {
+  opaque
+
+  every later: Set<Outage> {
+    if later.has_all(outages) and later.has(:lamp(lamp)) {
+      not allows_landing(later, limits, direction)
+    }
+  }
 }
 
 pub fn condition(outages: Set<Outage>, limits: Limits, direction: Direction) -> Condition {
@@ -90,11 +115,33 @@ pub fn condition(outages: Set<Outage>, limits: Limits, direction: Direction) -> 
     }
   }
 
+  // **No false alarms.** A marginal direction has a lamp whose failure would close it.
+  claim if result is :marginal {
+    any lamp: Lamp { would_close(outages, lamp, limits, direction) }
+  }
+
   if not is_usable(outages, limits, direction) { return :unusable }
   is_marginal = Row.all.any(
     row => row.serves(direction) and not critical_lamps(outages, limits, row).is_empty()
   )
-  if is_marginal { return :marginal }
+  if is_marginal {
+    prove every row: Row, lamp: Lamp {
+      if row.serves(direction) and critical_lamps(outages, limits, row).has(lamp) {
+        would_close(outages, lamp, limits, direction)
+      }
+    } by {
+      critical_lamp_closes(outages, lamp, limits, direction)
+    }
+
+    prove every row: Row {
+      spec critical = critical_lamps(outages, limits, row)
+      if row.serves(direction) and not critical.is_empty() {
+        would_close(outages, critical[0], limits, direction)
+      }
+    }
+
+    return :marginal
+  }
 
   prove every lamp: Lamp, later: Set<Outage> {
     if (every outage in later { outage == :lamp(lamp) or outages.has(outage) }) {
@@ -130,6 +177,27 @@ proof fn spare_lamp_may_fail(
   } by {
     spec darker = if row == lamp.row { with_lamp } else { true_pattern(outages, row) }
     patterns.brighter_still_meets(true_pattern(later, row), darker, limits.of(row))
+  }
+}
+
+proof fn critical_lamp_closes(
+  outages: Set<Outage>,
+  lamp: Lamp,
+  limits: Limits,
+  direction: Direction,
+) {
+  spec with_lamp = true_pattern(outages, lamp.row).with_item_at(lamp.number - 1, true)
+
+  require lamp.row.serves(direction) and not patterns.meets(with_lamp, limits.of(lamp.row))
+
+  claim would_close(outages, lamp, limits, direction)
+
+  prove every later: Set<Outage> {
+    if later.has_all(outages) and later.has(:lamp(lamp)) {
+      not allows_landing(later, limits, direction)
+    }
+  } by {
+    patterns.brighter_still_meets(with_lamp, true_pattern(later, lamp.row), limits.of(lamp.row))
   }
 }
 
