@@ -26,12 +26,25 @@ pub fn plan(outages: Set<Outage>, limits: Limits, direction: Direction) -> List<
     }
   }
 
+  // No job is listed twice.
+  claim every job in result { result.count_of(job) == 1 }
+
+  // **Tags last.** The list never has anyone work on a part after a tag has come off.
+  claim every at in 1..result.size {
+    if result[at - 1] is :tag(_) { result[at] is :tag(_) }
+  }
+
   var tolerated = Set<Outage>(), jobs = List<Outage>()
   proof usability.perfect_is_usable(tolerated, limits, direction)
   in_order = outages.keys().sorted_by(rank)
   for at, outage in in_order {
     invariant allows_landing(tolerated, limits, direction)
     invariant every job in jobs { in_order[..at].has(job) and not tolerated.has(job) }
+    invariant every job in jobs { jobs.count_of(job) == 1 }
+    invariant every i in 1..jobs.size {
+      if jobs[i - 1] is :tag(_) { jobs[i] is :tag(_) }
+    }
+
     invariant every kept in tolerated { in_order[..at].has(kept) }
     invariant every seen in in_order[..at] { tolerated.has(seen) or jobs.has(seen) }
     invariant every job in jobs {
@@ -40,6 +53,7 @@ pub fn plan(outages: Set<Outage>, limits: Limits, direction: Direction) -> List<
       }
     }
 
+    prove every seen in in_order[..at] { comes_before(seen, outage) }
     var trial = copy tolerated
     trial.add(outage)
     if usability.is_usable(trial, limits, direction) {
@@ -83,5 +97,14 @@ fn rank(outage: Outage) -> (Int, Int, Int) {
     :regulator(circuit) => (1, Int(circuit.row), Int(circuit.supply))
     :supply(supply) => (2, 0, Int(supply))
     :tag(circuit) => (3, Int(circuit.row), Int(circuit.supply))
+  }
+}
+
+// What the proofs need from the order of the ranks.
+spec fn comes_before(first: Outage, second: Outage) -> Bool {
+  match second {
+    :lamp(next) => first is :lamp(lamp) and (lamp.row != next.row or lamp.number < next.number)
+    :regulator(_) | :supply(_) => first != second and first is not :tag(_)
+    :tag(_) => first != second
   }
 }
