@@ -156,7 +156,7 @@ pub fn condition(outages: Set<Outage>, limits: Limits, direction: Direction) -> 
 
 // ## Lemmas
 
-proof fn spare_lamp_may_fail(
+pub proof fn spare_lamp_may_fail(
   outages: Set<Outage>,
   lamp: Lamp,
   later: Set<Outage>,
