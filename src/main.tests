@@ -1,17 +1,25 @@
 // These tests run the real main on a simulated network, disk and clock.
 import tasks
 import server/scenarios {
-  checkpoint, power_loss, send_sigterm, set_disk_fault, start, wait, write_bytes, write_bytes_until,
+  checkpoint, close, kill, power_loss, send_sigterm, set_disk_fault, start, wait, write_bytes,
+  write_bytes_until,
 }
+import ./layout { Direction, Row, Supply }
+import ./model { Model }
 
 with scenarios
 
 const token = "0123456789abcdef0123456789abcdef"
+const other_token = "fedcba9876543210fedcba9876543210"
 
 fn with_server(scenario: fn()) {
   scenarios.run(
     main,
-    settings: ["--listen", "127.0.0.1:8090", "ELECTRICIAN_TOKENS=nikos:{token}"],
+    settings: [
+      "--listen",
+      "127.0.0.1:8090",
+      "ELECTRICIAN_TOKENS=nikos:{token},eleni:{other_token}",
+    ],
     scenario,
   )
 }
@@ -338,5 +346,151 @@ test "a shutdown doesn't wait for an idle panel or a watcher" {
     send_sigterm()
     expect since.exit_codes() == [0]
     expect checkpoint().at - since.at < 1_000
+  })
+}
+
+// ## Against the model
+
+// With few lamps and low limits, failures are often neighbors, and often at a limit.
+type LowNumber = Int where 1 <= it <= 5
+type LowLimit = Int where 0 <= it <= 3
+type Meters = Int where 0 <= it <= 6_000
+
+type Part = lamp(Row, LowNumber) | regulator(Row, Supply) | supply(Supply)
+type Caller = tower | nikos | eleni
+type Stop = shutdown | crash | power_cut
+
+// A drawn part or circuit is seldom one that's out, so `repair_one` and `untag_one` pick from
+// those.
+type Action =
+  | select(Direction?)
+  | visibility(Meters)
+  | fail_part(Part)
+  | repair(Part)
+  | repair_one(pick: Size)
+  | limit(Row, total: LowLimit?, together: LowLimit)  // With none, the total is the whole row.
+  | tag(Caller, Row, Supply)
+  | untag(Caller, Row, Supply)
+  | untag_one(Caller, pick: Size)
+  | restart(Stop)
+
+fn Part.words(self) -> Text {
+  match self {
+    :lamp(row, number) => "LAMP {row.name} {number}"
+    :regulator(row, supply) => "REGULATOR {row.name} {supply.name}"
+    :supply(supply) => "SUPPLY {supply.name}"
+  }
+}
+
+// Sends requests on a connection of their own, and returns the lines of the replies.
+fn call(requests: [Text]) -> List<Text> {
+  replies = send("caller", requests.join("\n"))
+  close("caller")
+  replies.lines().map(line => Text(line))
+}
+
+fn Caller.ask(self, request: Str) {
+  match self {
+    :tower => expect call([request]) == ["ERR denied"]
+    :nikos => expect call(["SIGNIN {token}", request]) == ["OK", "OK"]
+    :eleni => expect call(["SIGNIN {other_token}", request]) == ["OK", "OK"]
+  }
+}
+
+fn one_of(names: Set<Text>, pick: Size) -> Text? {
+  if names.is_empty() { none } else { names.keys()[pick % names.size] }
+}
+
+fn repair_in_both(edit plain: Model, part: Str) {
+  expect call(["REPAIR {part}"]) == ["OK"]
+  plain.failed.swap_remove(part)
+}
+
+fn untag_in_both(edit plain: Model, caller: Caller, circuit: Str) {
+  caller.ask("UNTAG {circuit}")
+  if caller is not :tower { plain.tagged.swap_remove(circuit) }
+}
+
+fn act_on_both(edit plain: Model, action: Action) {
+  match action {
+    :select(direction) => {
+      plain.runway = direction?.label else "off"
+      expect call(["SELECT {plain.runway}"]) == ["OK"]
+    }
+    :visibility(meters) => {
+      expect call(["VISIBILITY {meters}"]) == ["OK"]
+      plain.visibility = meters
+    }
+    :fail_part(part) => {
+      expect call(["FAIL {part.words()}"]) == ["OK"]
+      plain.failed.add(part.words())
+    }
+    :repair(part) => repair_in_both(edit plain, part.words())
+    :repair_one(pick) => if one_of(plain.failed, pick) is some(part) {
+      repair_in_both(edit plain, part)
+    }
+    :limit(row, total, together) => {
+      expect call(["LIMIT {row.name} {total else row.lamps} {together}"]) == ["OK"]
+      plain.limits[row.name] = (total else row.lamps, together)
+    }
+    :tag(caller, row, supply) => {
+      caller.ask("TAG {row.name} {supply.name}")
+      if caller is not :tower { plain.tagged.add("{row.name} {supply.name}") }
+    }
+    :untag(caller, row, supply) => untag_in_both(edit plain, caller, "{row.name} {supply.name}")
+    :untag_one(caller, pick) => if one_of(plain.tagged, pick) is some(circuit) {
+      untag_in_both(edit plain, caller, circuit)
+    }
+    :restart(stop) => {
+      match stop {
+        :shutdown => send_sigterm()
+        :crash => kill()
+        :power_cut => power_loss()
+      }
+
+      start([])
+    }
+  }
+}
+
+// Takes a listing off the front of the lines, and returns it without its count.
+fn take_listing(edit lines: List<Text>) -> List<Text> {
+  count = lines.remove(0).strip_prefix("OK ")?.to_int() else panic("that isn't a listing")
+  rest = lines.split_off(count)
+  replace(edit lines, rest)
+}
+
+fn check_replies(plain: Model) {
+  var lines = call(["STATUS", "ROWS", "CIRCUITS", "REPAIRS 09", "REPAIRS 27"])
+  expect lines.remove(0) == "OK {plain.status()}"
+  expect take_listing(edit lines) == plain.row_lines()
+  expect take_listing(edit lines) == plain.circuit_lines()
+  for runway in ["09", "27"] {
+    jobs = take_listing(edit lines)
+    expect not plain.after(jobs).is_closed(runway)
+    for skipped in jobs {
+      expect plain.after(jobs.filter(job => job != skipped)).is_closed(runway)
+    }
+  }
+
+  expect lines == []
+}
+
+// There's one action between each two beats, so the model knows every circuit's exact step.
+test "through any run of commands and restarts, the replies are the model's" (
+  actions: [Action; 30],
+) {
+  with_server(() => {
+    var plain = Model {}
+    var last_beat = checkpoint().at
+    for action in actions {
+      act_on_both(edit plain, action)
+      if action is :restart(_) { last_beat = checkpoint().at }
+      check_replies(plain)
+
+      last_beat += 500
+      wait(Duration.from_ms(last_beat + 100 - checkpoint().at))
+      plain.beat()
+    }
   })
 }

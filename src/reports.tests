@@ -1,4 +1,5 @@
 // The claims stop short of the text, so these tests check the replies as a panel would read them.
+import ./model { expected_line, longest_run, worst_of }
 import ./protocol { Request }
 
 fn field(line: Str, name: Str) -> Text {
@@ -22,37 +23,17 @@ fn picture(airfield: Airfield, row: Row) -> Text {
     .join("")
 }
 
-fn longest_run(seen: Str) -> Int { seen.split('.').map(gap => gap.size).max() else 0 }
-
-fn is_over(seen: Str, limit: patterns.Limit) -> Bool {
-  seen.count("x") > limit.total or longest_run(seen) > limit.together
-}
-
-// The line that ROWS should have for a row that looks like this.
-fn expected_line(row: Row, seen: Str, limit: patterns.Limit) -> Text {
-  counts = "dark={seen.count("x")}/{limit.total} together={longest_run(seen)}/{limit.together}"
-  if is_over(seen, limit) { return "{row.name} unusable {counts}" }
-
-  var critical = List<Text>()
-  for at in 0..seen.size {
-    if is_over("{seen[..at]}x{seen[at + 1..]}", limit) { critical.push("{at + 1}") }
-  }
-
-  if critical.is_empty() { return "{row.name} usable {counts}" }
-  "{row.name} marginal {counts} critical={critical.join(",")}"
-}
-
 fn check_against_a_walk(airfield: Airfield) {
-  rows = Row.all.map(row => expected_line(row, picture(airfield, row), airfield.limits.of(row)))
+  rows = Row.all.map(row => {
+    limit = airfield.limits.of(row)
+    expected_line(row.name, picture(airfield, row), limit.total, limit.together)
+  })
+
   expect listed(airfield, :rows) == rows
 
   line = status(airfield)
   expect field(line, "dark") == "{Row.all.sum(row => picture(airfield, row).count("x"))}"
-  for (direction, far_end) in [("09", "approach27"), ("27", "approach09")] {
-    needed = rows.filter(row => not row.starts_with(far_end)).join("\n")
-    worst = ["unusable", "marginal", "usable"].first_where(word => needed.contains(" {word} "))
-    expect field(line, direction) == worst
-  }
+  for runway in ["09", "27"] { expect field(line, runway) == worst_of(rows, runway) }
 }
 
 test "ROWS and STATUS agree with a walk along the ground" (airfield: Airfield) {

@@ -1,0 +1,154 @@
+// A slow, plain airfield, written from README.md and NOTES.md. It works on the protocol's own
+// words, and imports nothing from the server, so that a slip there can't be in both.
+
+data RowFacts { name: Text, lamps: Int, first_total: Int }
+
+const rows: List<RowFacts> = [
+  RowFacts { name: "approach09", lamps: 30, first_total: 4 },
+  RowFacts { name: "threshold09", lamps: 12, first_total: 1 },
+  RowFacts { name: "north", lamps: 31, first_total: 4 },
+  RowFacts { name: "center", lamps: 59, first_total: 8 },
+  RowFacts { name: "south", lamps: 31, first_total: 4 },
+  RowFacts { name: "threshold27", lamps: 12, first_total: 1 },
+  RowFacts { name: "approach27", lamps: 30, first_total: 4 },
+]
+
+// ## One row, as a picture with an x for each dark lamp
+
+pub fn longest_run(seen: Str) -> Int { seen.split('.').map(gap => gap.size).max() else 0 }
+
+fn is_over(seen: Str, total: Int, together: Int) -> Bool {
+  seen.count("x") > total or longest_run(seen) > together
+}
+
+// The line that ROWS should have for a row that looks like this.
+pub fn expected_line(row: Str, seen: Str, total: Int, together: Int) -> Text {
+  counts = "dark={seen.count("x")}/{total} together={longest_run(seen)}/{together}"
+  if is_over(seen, total, together) { return "{row} unusable {counts}" }
+
+  var critical = List<Text>()
+  for at in 0..seen.size {
+    if is_over("{seen[..at]}x{seen[at + 1..]}", total, together) { critical.push("{at + 1}") }
+  }
+
+  if critical.is_empty() { return "{row} usable {counts}" }
+  "{row} marginal {counts} critical={critical.join(",")}"
+}
+
+fn far_end(runway: Str) -> Str {
+  if runway == "09" { "approach27" } else { "approach09" }
+}
+
+// A direction is as bad as the worst row that it needs.
+pub fn worst_of(row_lines: [Text], runway: Str) -> Text {
+  needed = row_lines.filter(line => not line.starts_with(far_end(runway))).join("\n")
+  if needed.contains(" unusable ") { return "unusable" }
+  if needed.contains(" marginal ") { "marginal" } else { "usable" }
+}
+
+// ## The whole airfield
+
+pub data Model {
+  runway: Text = "off",
+  visibility: Int = 0,
+  failed: Set<Text> = Set(),  // such as "LAMP north 7"
+  tagged: Set<Text> = Set(),  // such as "north a"
+  limits: Map<Text, (Int, Int)> = Map(),
+  steps: Map<Text, Int> = Map(),
+}
+
+fn Model.brightness(self) -> Int {
+  1 + [800, 1_500, 3_000, 5_000].count(edge => @visibility < edge)
+}
+
+fn Model.is_cut(self, row: Str, supply: Str) -> Bool {
+  @failed.has("SUPPLY {supply}")
+    or @failed.has("REGULATOR {row} {supply}")
+    or @tagged.has("{row} {supply}")
+}
+
+fn Model.step(self, row: Str, supply: Str) -> Int {
+  if @is_cut(row, supply) { 0 } else { @steps.get("{row} {supply}") else 0 }
+}
+
+fn Model.target(self, row: Str, supply: Str) -> Int {
+  if @runway == "off" or row == far_end(@runway) or @is_cut(row, supply) {
+    0
+  } else {
+    @brightness()
+  }
+}
+
+// Half a second passes.
+pub fn Model.beat(edit self) {
+  var steps = Map<Text, Int>()
+  for row in rows {
+    is_blocked = row.name.strip_prefix("approach") is some(runway)
+      and @step(far_end(runway), "a") + @step(far_end(runway), "b") > 0
+    for supply in ["a", "b"] {
+      step = @step(row.name, supply)
+      steps["{row.name} {supply}"] = if is_blocked {
+        0
+      } else {
+        step + (@target(row.name, supply) - step).sign()
+      }
+    }
+  }
+
+  @steps = steps
+}
+
+fn Model.picture(self, row: RowFacts) -> Text {
+  var seen = ""
+  for number in 1..=row.lamps {
+    is_dark = @failed.has("LAMP {row.name} {number}") or @is_cut(row.name, ["b", "a"][number % 2])
+    seen.add(if is_dark { "x" } else { "." })
+  }
+
+  seen
+}
+
+pub fn Model.row_lines(self) -> List<Text> {
+  rows.map(row => {
+    (total, together) = @limits.get(row.name) else (row.first_total, 1)
+    expected_line(row.name, @picture(row), total, together)
+  })
+}
+
+fn Model.health(self, part: Str) -> Str {
+  if @failed.has(part) { "failed" } else { "ok" }
+}
+
+pub fn Model.circuit_lines(self) -> List<Text> {
+  rows.flat_map(row => ["a", "b"].map(supply => {
+    circuit = "{row.name} {supply}"
+    "{circuit} step={@step(row.name, supply)} target={@target(row.name, supply)}"
+      + " supply={@health("SUPPLY {supply}")} regulator={@health("REGULATOR {circuit}")}"
+      + " tagged={if @tagged.has(circuit) { "yes" } else { "no" }}"
+  }))
+}
+
+pub fn Model.is_closed(self, runway: Str) -> Bool { worst_of(@row_lines(), runway) == "unusable" }
+
+fn Model.state(self) -> Str {
+  if @runway == "off" { return "off" }
+  if @is_closed(@runway) { return "unusable" }
+  is_steady =
+    rows.all(row => ["a", "b"].all(supply => @step(row.name, supply) == @target(row.name, supply)))
+  if is_steady { "usable" } else { "ramping" }
+}
+
+pub fn Model.status(self) -> Text {
+  lines = @row_lines()
+  "runway={@runway} state={@state()} visibility={@visibility} brightness={@brightness()}"
+    + " 09={worst_of(lines, "09")} 27={worst_of(lines, "27")}"
+    + " dark={rows.sum(row => @picture(row).count("x"))}"
+}
+
+// The airfield once these lines of a reply to REPAIRS have been carried out.
+pub fn Model.after(self, jobs: [Text]) -> Model {
+  var later = copy self
+  later.failed.retain(part => not jobs.has("REPAIR {part}"))
+  later.tagged.retain(circuit => not jobs.has("UNTAG {circuit}"))
+  later
+}
