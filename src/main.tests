@@ -258,6 +258,15 @@ test "a tag kills a circuit at once, and only the electrician can take it off" {
   })
 }
 
+test "one electrician can take off another's tag, and the other tags stay on" {
+  with_server(() => {
+    command("nikos", ["SIGNIN {token}", "SELECT 09", "TAG north a", "TAG north b"])
+    command("eleni", ["SIGNIN {other_token}", "UNTAG north a"])
+    wait(3s)
+    expect steps("north") == "5 0"
+  })
+}
+
 test "a wrong token closes the connection" {
   with_server(() => {
     command("electrician", ["SIGNIN {token}", "TAG north a"])
@@ -302,6 +311,38 @@ test "whatever fails, a tag that was confirmed keeps its circuit dead" {
     start([])
     wait(3s)
     expect steps("north") == "0 5" or (reply != "OK" and steps("north") == "5 5")
+  })
+}
+
+// ## Restarts
+
+// Everything that the electrician can see of the airfield, with the lights off.
+fn survey(connection: Str) -> Text { send(connection, "ROWS\nCIRCUITS") }
+
+test "whatever fails, a confirmed limit, failure, repair or untag is kept, and nothing else changes" {
+  (request, undo) = each(
+    ("LIMIT south 9 3", "LIMIT south 6 2"),
+    ("FAIL LAMP south 8", "REPAIR LAMP south 8"),
+    ("REPAIR LAMP south 7", "FAIL LAMP south 7"),
+    ("UNTAG north a", "TAG north a"),
+  )
+  with_server(() => {
+    command("electrician", ["SIGNIN {token}", "TAG north a", "TAG center b"])
+    command("electrician", ["LIMIT south 6 2", "FAIL LAMP south 7", request])
+    done = survey("electrician")
+    command("electrician", [undo])
+    not_done = survey("electrician")
+    expect done != not_done
+
+    reply = simulate(() => send("electrician", request))
+    power_loss()
+    start([])
+    seen = survey("after")
+    expect seen == done or (reply != "OK" and seen == not_done)
+
+    // It's safe to send it again, whether or not it was saved.
+    command("after", ["SIGNIN {token}", request])
+    expect survey("after") == done
   })
 }
 
