@@ -358,6 +358,53 @@ test "a bad argument is refused, and a line that isn't a command closes the conn
   })
 }
 
+// Sends part of a line, listens for this long, and says whether the server has hung up.
+fn is_dropped_within(connection: Str, part: Str, time: Duration) -> Bool {
+  write_bytes_until(connection, part, time, _ => false).is_closed()
+}
+
+test "a line that has begun has 30 seconds to end, whatever else is sent in that time" {
+  opening = each("STATUS", "WATCH")
+  more = each("", "0")
+  is_busy = each(false, true)
+  with_server(() => {
+    _ = send("slow", opening)
+    wait(100s)
+    expect not is_dropped_within("slow", "VISIBILITY 9", 1s)
+    for number in 1..=3 {
+      if is_busy { command("tower", ["FAIL LAMP center {number}"]) }
+      expect not is_dropped_within("slow", more, 9s)
+    }
+
+    expect is_dropped_within("slow", "", 3s)
+    expect status("visibility") == "0"
+  })
+}
+
+test "a slow line that ends in time is obeyed, and the next has its own 30 seconds" {
+  opening = each("STATUS", "WATCH")
+  with_server(() => {
+    _ = send("slow", opening)
+    for part in ["VISIBILITY 9", "00\nFAIL LAMP north 1", "2\nFAIL LAMP south"] {
+      expect not is_dropped_within("slow", part, 25s)
+    }
+
+    expect not is_dropped_within("slow", " 3\n", 100s)
+    expect status("visibility") == "900" and status("dark") == "2"
+  })
+}
+
+test "a line that's cut short by a hang-up isn't obeyed" {
+  opening = each("STATUS", "WATCH")
+  with_server(() => {
+    _ = send("tower", opening)
+    _ = write_bytes("tower", "VISIBILITY 9000", 1s)
+    close("tower")
+    wait(1s)
+    expect status("visibility") == "0"
+  })
+}
+
 test "a change that can't be saved isn't confirmed or shown" {
   with_server(() => {
     set_disk_fault(:error)
