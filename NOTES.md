@@ -23,6 +23,6 @@
 - The repairs change as few lamps as possible, even if that means more work on regulators, supplies or tags. They reach the limits and no further, so the direction may be left marginal. Tags are listed last.
 - After a restart, each circuit carries on from its saved step. While nothing can be saved, commands get `ERR down` and ramps wait.
 - Any of the tokens can take off any tag. With no token set, nobody can hang a tag or take one off.
-- A watcher that falls behind skips to the latest status. An event never comes in the middle of a listing.
+- A watcher that falls behind skips to the latest status. A caller whose connection stays full of unread lines for a minute is dropped. An event never comes in the middle of a listing.
 - A quiet connection is kept open, but a line that has begun has to end within 30 seconds.
 - Commands and names are case-sensitive.

@@ -236,6 +236,75 @@ test "after changes that race, a watcher's last event is the true status" {
   })
 }
 
+test "a watcher that's partway through a line is still warned" {
+  with_server(() => {
+    _ = send("electrician", "WATCH")
+    _ = write_bytes("electrician", "REPAIRS", 1s)
+    command("tower", ["FAIL LAMP south 9"])
+    expect events("electrician")
+      == ["EVENT runway=off state=off visibility=0 brightness=5 09=marginal 27=marginal dark=1"]
+  })
+}
+
+// Enough reports of the visibility for their events to fill a connection that nobody reads.
+const flood_size = 1_200
+
+fn flood_with_changes() {
+  requests = List.filled_by(flood_size, index => "VISIBILITY {index + 1}\n").join("")
+  replies = "OK\n".repeat(flood_size)
+  expect write_bytes_until("tower", requests, 10s, reply => reply.bytes() == replies).bytes()
+    == replies
+}
+
+test "a watcher that stops reading holds nobody up, and skips to the latest status" {
+  with_server(() => {
+    _ = send("stalled", "WATCH")
+    flood_with_changes()
+
+    _ = send("reading", "WATCH")
+    command("tower", ["SELECT 09", "FAIL LAMP south 9"])
+    wait(3s)
+    latest =
+      "EVENT runway=09 state=usable visibility=1200 brightness=4 09=marginal 27=marginal dark=1"
+    expect events("reading").last() == latest
+
+    backlog = events("stalled")
+    expect backlog.size < flood_size and backlog.last() == latest
+    expect backlog.count(event => event.contains("runway=09")) == 1
+  })
+}
+
+test "a watcher whose connection stays full for a minute is dropped" {
+  with_server(() => {
+    _ = send("stalled", "WATCH")
+    flood_with_changes()
+    wait(65s)
+    expect is_dropped_within("stalled", "", 1s)
+  })
+}
+
+test "an event waits for the end of a listing that's held up partway" {
+  with_server(() => {
+    listing = send("tower", "LAMPS center") + "\n"
+    _ = send("electrician", "WATCH")
+
+    // The slow save keeps the replies back until this caller has stopped reading. They're more than
+    // the connection can hold.
+    set_disk_fault(:slow(1s))
+    requests = "LIMIT north 5 1\n" + "LAMPS center\n".repeat(200)
+    expect write_bytes("electrician", requests, 100ms).bytes().is_empty()
+    set_disk_fault(:ok)
+    wait(2s)
+    command("tower", ["VISIBILITY 100"])
+
+    event = "EVENT runway=off state=off visibility=100 brightness=5 09=usable 27=usable dark=0\n"
+    received = write_bytes("electrician", "", 1s).bytes().utf8_lossy()
+    earlier = received.cut_text(event).0.count(listing)
+    expect 0 < earlier < 200
+    expect received == "OK\n" + listing.repeat(earlier) + event + listing.repeat(200 - earlier)
+  })
+}
+
 // ## Tags
 
 test "a tag kills a circuit at once, and only the electrician can take it off" {
