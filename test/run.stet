@@ -1,9 +1,8 @@
 // Runs the built server at its worst: every lamp fails while 200 panels watch, and then the server
 // is killed. Its path is in PROGRAM, and a free port in PORT.
 import exec
-import net
 import settings
-import server/listener
+import ./panels { Panel, start_server }
 
 const rows: List<(Text, Int)> = [
   ("approach09", 30),
@@ -14,31 +13,6 @@ const rows: List<(Text, Int)> = [
   ("threshold27", 12),
   ("approach27", 30),
 ]
-
-fn start_server(port: net.Port) -> exec.Child {
-  program = Env.get("PROGRAM") else panic("PROGRAM isn't set")
-  command = exec.any_program(program, ["--listen", "127.0.0.1:{port}"])
-  :started(server) = exec.start(command, exec.Start { output: :pipe, error: :inherit })
-    else panic("the server didn't start")
-  if Exec.stream(server, :output)?.next() is none { panic("the server didn't start") }
-  server
-}
-
-type Panel { socket: net.Conn, connection: listener.Connection }
-
-fn Panel.new(port: net.Port) -> Panel {
-  socket = net.connect("127.0.0.1", port)
-  connection = listener.wrap_outgoing(socket.id(), 60s)
-  Panel { socket, connection }
-}
-
-fn Panel.read(edit self) -> Text { @connection.read_line(1_024).utf8_lossy() }
-
-fn Panel.ask(edit self, request: Str, expected: Str) {
-  @connection.send("{request}\n")
-  reply = @read()
-  if reply != expected { panic("{request} got {reply}") }
-}
 
 fn main() {
   port = settings.port("PORT") else panic("PORT isn't set")
