@@ -9,6 +9,7 @@ import tasks
 import server/config
 import server/listener
 import server/saved_state
+import ./airfield { Airfield }
 import ./regulators
 import ./sign_in
 import ./state { database }
@@ -18,6 +19,10 @@ data Options is cli.Cli {
   listen: net.Address,  // where panels connect
   data: cli.File?,      // the folder that holds the airfield's state (data by default)
 }
+
+// Every change goes through one function, and only the regulators' beat ramps the circuits.
+claim never uses saved_state.Database.change except [state.change]
+claim never uses Airfield.ramp except [regulators.run]
 
 fn serve(address: net.Address, tokens: config.Tokens) {
   has_listened = listener.serve(

@@ -20,6 +20,8 @@ pub fn current() -> Airfield { database.state().airfield }
 
 // Returns once the change is on disk.
 pub fn change(apply: pure fn(edit Airfield) uses nothing) {
+  claim if succeeds { saved_state.Database.change returned _ }
+
   database.change(rules.no_caller(), (state, tx) => {
     tx.allow_when_full()  // The tower still needs its lights when the disk fills up.
     apply(edit state.airfield)

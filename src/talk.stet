@@ -76,6 +76,21 @@ fn Session.next_line(edit self, edit connection: listener.Connection) -> List<u8
 }
 
 fn Session.respond(edit self, request: Request, socket: net.Conn, tokens: config.Tokens) -> Text {
+  // A change is confirmed only once the store has accepted it, and other requests change nothing.
+  claim if request is :command(_) | :tag(_) | :untag(_) {
+    if succeeds { state.change returned _ }
+  } else {
+    state.change never called
+  }
+
+  // A tag comes off only when an electrician asks for that very one.
+  claim before Airfield.untag(_, _, circuit) {
+    request == :untag(circuit) and (old @electrician) is not none
+  }
+
+  // A new airfield would have no tags. The exception is for the store, and not for these closures.
+  claim never uses Airfield.new except [state.change, state.current]
+
   match request {
     :query(query) => return reports.answer(state.current(), query)
     :command(command) => state.change(airfield => obey(edit airfield, command))
