@@ -236,6 +236,15 @@ test "after changes that race, a watcher's last event is the true status" {
   })
 }
 
+test "a watcher is warned when a tighter limit makes the runway marginal" {
+  with_server(() => {
+    _ = send("electrician", "WATCH")
+    command("tower", ["LIMIT approach27 0 1"])
+    expect events("electrician")
+      == ["EVENT runway=off state=off visibility=0 brightness=5 09=usable 27=marginal dark=0"]
+  })
+}
+
 test "a watcher that's partway through a line is still warned" {
   with_server(() => {
     _ = send("electrician", "WATCH")
@@ -424,6 +433,14 @@ test "a bad argument is refused, and a line that isn't a command closes the conn
     expect reply.bytes() == "ERR unknown\n" and reply.is_closed()
     expect send("long", "VISIBILITY {"0".repeat(2_000)}9") == "ERR long"
     expect status("visibility") == "0"
+  })
+}
+
+test "a line may have 1,024 bytes, and no more" {
+  with_server(() => {
+    expect send("tower", "VISIBILITY 7".pad_end(1_024)) == "OK"
+    expect send("tower", "VISIBILITY 8".pad_end(1_025)) == "ERR long"
+    expect status("visibility") == "7"
   })
 }
 
@@ -618,7 +635,10 @@ fn take_listing(edit lines: List<Text>) -> List<Text> {
 }
 
 fn check_replies(plain: Model) {
-  var lines = call(["STATUS", "ROWS", "CIRCUITS", "REPAIRS 09", "REPAIRS 27"])
+  lamps = Row.all.map(row => "LAMPS {row.name}")
+  var lines = call(lamps + ["STATUS", "ROWS", "CIRCUITS", "REPAIRS 09", "REPAIRS 27"])
+  for row in plain.lamp_lines() { expect take_listing(edit lines) == row }
+
   expect lines.remove(0) == "OK {plain.status()}"
   expect take_listing(edit lines) == plain.row_lines()
   expect take_listing(edit lines) == plain.circuit_lines()
@@ -633,6 +653,18 @@ fn check_replies(plain: Model) {
   expect lines == []
 }
 
+// Checks that the watcher has been told this status, without having to ask for it.
+fn check_events(edit heard: List<Text>, latest: Str) {
+  lines = send("watcher", "STATUS").lines().map(line => Text(line))
+  expect lines.last() == "OK {latest}"
+  heard.extend(lines[..lines.size - 1])
+  expect heard.last() == "EVENT {latest}"
+}
+
+fn start_watching() -> List<Text> {
+  send("watcher", "WATCH").lines()[1..].map(line => Text(line))
+}
+
 // There's one action between each two beats, so the model knows every circuit's exact step.
 test "through any run of commands and restarts, the replies are the model's" (
   actions: [Action; 30],
@@ -640,10 +672,17 @@ test "through any run of commands and restarts, the replies are the model's" (
   with_server(() => {
     var plain = Model {}
     var last_beat = checkpoint().at
+    var heard = start_watching()
     for action in actions {
       act_on_both(edit plain, action)
-      if action is :restart(_) { last_beat = checkpoint().at }
+      if action is :restart(_) {
+        last_beat = checkpoint().at
+        close("watcher")
+        heard = start_watching()
+      }
+
       check_replies(plain)
+      check_events(edit heard, plain.status())
 
       last_beat += 500
       wait(Duration.from_ms(last_beat + 100 - checkpoint().at))

@@ -1,16 +1,17 @@
 // A slow, plain airfield, written from README.md and NOTES.md. It works on the protocol's own
 // words, and imports nothing from the server, so that a slip there can't be in both.
 
-data RowFacts { name: Text, lamps: Int, first_total: Int }
+// The pairs are meters east and north.
+data RowFacts { name: Text, lamps: Int, first_total: Int, start: (Int, Int), spacing: (Int, Int) }
 
 const rows: List<RowFacts> = [
-  RowFacts { name: "approach09", lamps: 30, first_total: 4 },
-  RowFacts { name: "threshold09", lamps: 12, first_total: 1 },
-  RowFacts { name: "north", lamps: 31, first_total: 4 },
-  RowFacts { name: "center", lamps: 59, first_total: 8 },
-  RowFacts { name: "south", lamps: 31, first_total: 4 },
-  RowFacts { name: "threshold27", lamps: 12, first_total: 1 },
-  RowFacts { name: "approach27", lamps: 30, first_total: 4 },
+  RowFacts { name: "approach09", lamps: 30, first_total: 4, start: (-900, 0), spacing: (30, 0) },
+  RowFacts { name: "threshold09", lamps: 12, first_total: 1, start: (0, -22), spacing: (0, 4) },
+  RowFacts { name: "north", lamps: 31, first_total: 4, start: (0, 24), spacing: (60, 0) },
+  RowFacts { name: "center", lamps: 59, first_total: 8, start: (30, 0), spacing: (30, 0) },
+  RowFacts { name: "south", lamps: 31, first_total: 4, start: (0, -24), spacing: (60, 0) },
+  RowFacts { name: "threshold27", lamps: 12, first_total: 1, start: (1_800, -22), spacing: (0, 4) },
+  RowFacts { name: "approach27", lamps: 30, first_total: 4, start: (1_830, 0), spacing: (30, 0) },
 ]
 
 // ## One row, as a picture with an x for each dark lamp
@@ -113,6 +114,23 @@ pub fn Model.row_lines(self) -> List<Text> {
     (total, together) = @limits.get(row.name) else (row.first_total, 1)
     expected_line(row.name, @picture(row), total, together)
   })
+}
+
+// The lines of LAMPS, for each row in turn.
+pub fn Model.lamp_lines(self) -> List<List<Text>> {
+  rows.map(row => List.filled_by(row.lamps, index => @lamp_line(row, index)))
+}
+
+fn Model.lamp_line(self, row: RowFacts, index: Int) -> Text {
+  lamp = "{row.name} {index + 1}"
+  supply = ["a", "b"][index % 2]
+  var word: Str = if @step(row.name, supply) > 0 { "lit" } else { "off" }
+  if @is_cut(row.name, supply) { word = "unpowered" }
+  if @failed.has("LAMP {lamp}") { word = "failed" }
+
+  east = row.start.0 + index * row.spacing.0
+  north = row.start.1 + index * row.spacing.1
+  "{lamp} {word} circuit={supply} east={east} north={north}"
 }
 
 fn Model.health(self, part: Str) -> Str {
