@@ -24,5 +24,5 @@
 - After a restart, each circuit carries on from its saved step. While nothing can be saved, commands get `ERR down` and ramps wait.
 - Any of the tokens can take off any tag. With no token set, nobody can hang a tag or take one off.
 - A watcher that falls behind skips to the latest status. A caller whose connection stays full of unread lines for a minute is dropped. An event never comes in the middle of a listing.
-- A quiet connection is kept open, but a line that has begun has to end within 30 seconds.
+- A quiet connection is kept open, but a line that has begun has to end within 30 seconds. When the server is full, one that has never sent a line may lose its place to a new caller.
 - Commands and names are case-sensitive.

@@ -67,12 +67,33 @@ The errors are `args` (the wrong words), `range` (a bad number), `missing` (no s
 
 ## What's proved
 
+**The circuits**
 - The approach lights for opposite directions are never on together.
-- A tagged circuit is dead, and no command that's open to the tower takes its tag off.
-- A direction is called unusable exactly when a row that it needs is over one of its limits. Each dark lamp counts once, and neighbors are the lamps next to each other on the ground, whichever circuits feed them.
-- The tower is told `usable` only once every working circuit that it needs is at the step for the visibility.
-- Doing the listed repairs brings the direction within its limits, and skipping any one of them doesn't.
-- One failed lamp never closes a direction that wasn't marginal.
-- Worse visibility never calls for dimmer lights, and a ramp never jumps a step or moves away from its target.
+- A circuit that's tagged, or has lost its regulator or supply, is dead. No command that's open to the tower takes a tag off, and `UNTAG` takes off just the one that it names.
+- A circuit's target is the step for the visibility, and worse visibility never calls for dimmer lights. The target is 0 for the far approach, for a circuit that's cut off, and for every circuit after `SELECT off`.
+- No command turns a circuit up. Each beat of the ramp moves every circuit one step toward its target, except that an approach waits until the opposite one is off. From any state, ten beats with no command between them are enough.
 
-Those are about the state and the judgments. The rest is only tested: reading commands and wording replies, signing in, the ramps' timing and that they finish, that the repairs change the fewest lamps, that a marginal warning is never a false alarm, events, callers acting at once, and that a confirmed tag survives crashes and power failures.
+**The commands**
+- `SELECT`, `VISIBILITY` and `LIMIT` change just their own setting. `FAIL` and `TAG` record just that failure or tag, and kill just the circuits that it cuts off. `REPAIR` clears just that failure.
+- A change gets `OK` only after the store has accepted it.
+
+**The judgments**
+- A row is called unusable exactly when it's over one of its limits, and a direction exactly when a row that it needs is. Each dark lamp counts once, and neighbors are the lamps next to each other on the ground, whichever circuits feed them.
+- Otherwise, a row or a direction is called marginal exactly when one more failed lamp could close it. A row's critical lamps are just those that would.
+- The tower is told `usable` exactly when its direction is within the limits and every circuit is at its target.
+
+**The repairs**
+- Doing the listed repairs brings the direction within its limits, and skipping any one of them doesn't.
+- No other way to do that changes fewer lamps. No job is listed twice, and tags come last.
+
+### Where the proofs stop
+
+They're about the state and the judgments, from a request that has been parsed to an answer that has yet to be worded. They take the layout, the first limits and the brightness bands as given, and assume that Stet's store works as it says. The interlock, and that a circuit that's cut off is dead, are also checked at run time on the state that's read from disk.
+
+### What's only tested
+
+- **The protocol:** reading commands, handing each to the store, the wording of replies, the status line's `dark` total, and the half-second beat. Drawn runs of commands and restarts are checked against a plain model in src/model.tests, which shares no code with the server.
+- **Signing in,** and that one token can take off another's tag.
+- **Restarts:** a confirmed tag, untag, limit, failure or repair survives crashes, power failures and disk faults.
+- **Events:** a watcher hears of each change, one that stops reading holds nobody up, and no event splits a listing.
+- **Connections:** callers acting at once, the limits on a line's length and time, and shutdown. The scripts in test/ run the built server with 200 watchers, and until it's full.
