@@ -124,6 +124,7 @@ pub proof fn room_is_enough(pattern: [Bool], limit: Limit, at: Int) {
 // Leaving each failed lamp dark unless there's no room for it leaves as many as any other choice.
 pub proof fn greedy_keeps_most(failed: [Bool], kept: [Bool], other: [Bool], limit: Limit) {
   require kept.size == failed.size, other.size == failed.size, meets(other, limit)
+  require other.size <= Int.max_value()
   require every at in 0..failed.size { failed[at] or not other[at] }
   require every at in 0..failed.size { kept[at] or not failed[at] or has_no_room(kept, limit, at) }
 
@@ -137,6 +138,7 @@ pub proof fn greedy_keeps_most(failed: [Bool], kept: [Bool], other: [Bool], limi
 // Where `kept` passes over a lamp, it has just had a full gap, and `other` can't have one longer.
 proof fn greedy_stays_ahead(kept: [Bool], other: [Bool], limit: Limit, end: Int) {
   require 0 <= end <= kept.size, other.size == kept.size, meets(other, limit)
+  require other.size <= Int.max_value()
   require every at in 0..kept.size {
     kept[at] or not other[at] or is_gap(kept, at - limit.together, at)
   }
@@ -159,6 +161,7 @@ proof fn greedy_stays_ahead(kept: [Bool], other: [Bool], limit: Limit, end: Int)
 
 proof fn one_is_lit(pattern: [Bool], limit: Limit, from: Int, to: Int) {
   require meets(pattern, limit), from >= 0, from + limit.together < to <= pattern.size
+  require pattern.size <= Int.max_value()  // `meets` only speaks of gaps whose ends fit an Int.
 
   claim pattern[from..to].count(is_dark => is_dark) < to - from
 

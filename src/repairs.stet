@@ -235,6 +235,11 @@ proof fn forced_jobs_are_fewest(
   spec other = named_lamps(left.keys(), row)
   patterns.counts_add_up(named_lamps(jobs, row), kept, failed)
   if row == far_approach(direction) {
+    // None of the far approach's lamps is a job, so they all stay failed.
+    prove every job in jobs {
+      if job is :lamp(lamp) { lamp.row != row }
+    }
+
     patterns.brighter_has_fewer(other, kept)
   } else {
     patterns.brighter_still_meets(other, usability.true_pattern(left, row), limits.of(row))
