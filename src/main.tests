@@ -136,6 +136,24 @@ test "the runway isn't called usable until its lights have come up" {
   })
 }
 
+test "the lights aren't called off until they're out, however long the disk holds them up" {
+  with_server(() => {
+    command("tower", ["SELECT 09"])
+    wait(3s)
+    command("tower", ["SELECT off"])
+    set_disk_fault(:error)
+    wait(10s)
+    expect steps("north") == "5 5"
+    expect send("watcher", "WATCH").contains("EVENT runway=off state=ramping")
+
+    set_disk_fault(:ok)
+    wait(10s)
+    expect steps("north") == "0 0"
+    expect events("watcher")
+      == ["EVENT runway=off state=off visibility=0 brightness=5 09=usable 27=usable dark=0"]
+  })
+}
+
 test "two dark neighbors close a direction, until the user's limit allows them" {
   with_server(() => {
     command("tower", ["SELECT 09", "FAIL LAMP approach09 7", "FAIL LAMP approach09 8"])
