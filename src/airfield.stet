@@ -237,7 +237,10 @@ pub proof fn tagged_is_dead(airfield: Airfield, circuit: Circuit) {
 pub type Verdict = off | ramping | usable | unusable
 
 pub fn Airfield.verdict(self) -> Verdict {
-  claim (result is :off) == (@direction is none)
+  // The lights are called off exactly when they're switched off and every circuit is dead.
+  claim (result is :off) == (@direction is none and every circuit: Circuit { @step(circuit) == 0 })
+  claim if @direction is none { result is :off | :ramping }
+
   claim if @direction is some(direction) {
     (result is :unusable) == not usability.allows_landing(@outages, @limits, direction)
   }

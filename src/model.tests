@@ -149,7 +149,11 @@ pub fn Model.circuit_lines(self) -> List<Text> {
 pub fn Model.is_closed(self, runway: Str) -> Bool { worst_of(@row_lines(), runway) == "unusable" }
 
 fn Model.state(self) -> Str {
-  if @runway == "off" { return "off" }
+  if @runway == "off" {
+    is_live = rows.any(row => @step(row.name, "a") + @step(row.name, "b") > 0)
+    return if is_live { "ramping" } else { "off" }
+  }
+
   if @is_closed(@runway) { return "unusable" }
   is_steady =
     rows.all(row => ["a", "b"].all(supply => @step(row.name, supply) == @target(row.name, supply)))
