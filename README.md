@@ -61,7 +61,7 @@ A request is one line. The reply is `OK`, `OK …` or `ERR word`, and a listing 
 | `LAMPS row` | Lists each lamp as `lit`, `off`, `unpowered` or `failed`, with its circuit, and its place in meters from threshold 09 |
 | `REPAIRS 09`, `REPAIRS 27` | Lists the jobs that would make that direction usable, each as the command that reports it done |
 
-In the status line, `state` is for the tower, and is about the selected direction: `off`, `ramping`, `usable` or `unusable`. `09` and `27` are for the electrician, and are judged even with the lights off: `usable`, `marginal` or `unusable`. Marginal is still usable, but one more failed lamp could end that. `ROWS` names those lamps as `critical`.
+In the status line, `state` is for the tower, and is about the selected direction: `off`, `ramping`, `usable` or `unusable`. After `SELECT off`, it's `ramping` until the lights are out. `09` and `27` are for the electrician, and are judged even with the lights off: `usable`, `marginal` or `unusable`. Marginal is still usable, but one more failed lamp could end that. `ROWS` names those lamps as `critical`.
 
 The errors are `args` (the wrong words), `range` (a bad number), `missing` (no such row, lamp, circuit or direction) and `denied` (not signed in). These also close the connection: `unknown` (no such command), `token` (a wrong one), `long` (a line over 1,024 bytes), `full` (too many callers) and `down`. After `down` or no reply, a change may or may not have been saved, and it's safe to send it again.
 
@@ -80,7 +80,7 @@ The errors are `args` (the wrong words), `range` (a bad number), `missing` (no s
 **The judgments**
 - A row is called unusable exactly when it's over one of its limits, and a direction exactly when a row that it needs is. Each dark lamp counts once, and neighbors are the lamps next to each other on the ground, whichever circuits feed them.
 - Otherwise, a row or a direction is called marginal exactly when one more failed lamp could close it. A row's critical lamps are just those that would.
-- The tower is told `usable` exactly when its direction is within the limits and every circuit is at its target.
+- The tower is told `usable` exactly when its direction is within the limits and every circuit is at its target, and `off` exactly when no direction is selected and every circuit is dead.
 
 **The repairs**
 - Doing the listed repairs brings the direction within its limits, and skipping any one of them doesn't.

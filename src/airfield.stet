@@ -252,7 +252,10 @@ pub fn Airfield.verdict(self) -> Verdict {
       == (usability.allows_landing(@outages, @limits, direction) and @is_settled())
   }
 
-  direction = @direction else return :off
-  if not usability.is_usable(@outages, @limits, direction) { return :unusable }
-  if @is_steady() { :usable } else { :ramping }
+  if @direction is some(direction) and not usability.is_usable(@outages, @limits, direction) {
+    return :unusable
+  }
+
+  if not @is_steady() { return :ramping }
+  if @direction is none { :off } else { :usable }
 }
