@@ -273,6 +273,22 @@ test "a watcher that's partway through a line is still warned" {
   })
 }
 
+test "a warning doesn't wait for the watcher's own commands to be saved" {
+  with_server(() => {
+    command("tower", ["SELECT 09"])
+    wait(3s)
+    _ = send("tower", "WATCH")
+
+    // These take 20 seconds to save, and the supply fails near the start.
+    set_disk_fault(:slow(1s))
+    reports = List.filled_by(20, index => "VISIBILITY {index + 1}\n").join("")
+    _ = write_bytes("tower", reports, 100ms)
+    command("electrician", ["FAIL SUPPLY a"])
+    wait(1s)
+    expect events("tower").any(event => event.starts_with("EVENT runway=09 state=unusable"))
+  })
+}
+
 // Enough reports of the visibility for their events to fill a connection that nobody reads.
 const flood_size = 1_200
 
