@@ -470,6 +470,14 @@ test "a bad argument is refused, and a line that isn't a command closes the conn
   })
 }
 
+test "a reply doesn't wait for later commands to be saved" {
+  with_server(() => {
+    set_disk_fault(:slow(5s))
+    reply = write_bytes("tower", "STATUS\nVISIBILITY 100\n", 1s)
+    expect reply.bytes().starts_with("OK runway=off state=off visibility=0 ")
+  })
+}
+
 test "a line may have 1,024 bytes, and no more" {
   with_server(() => {
     expect send("tower", "VISIBILITY 7".pad_end(1_024)) == "OK"

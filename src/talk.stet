@@ -47,8 +47,15 @@ pub fn handle_connection(edit connection: listener.Connection, tokens: config.To
       }
     }
 
-    connection.send("{reply}\n")
+    send_now(edit connection, reply)
   }
+}
+
+// `send` alone holds text back behind requests that have already arrived, and each of those may
+// wait for the disk.
+fn send_now(edit connection: listener.Connection, text: Str) {
+  connection.send("{text}\n")
+  connection.flush()
 }
 
 // Waits for a request, and meanwhile sends a watcher each new status. One that falls behind skips
@@ -61,7 +68,7 @@ fn Session.next_line(edit self, edit connection: listener.Connection) -> List<u8
     airfield = state.current()
     status = reports.status(airfield)
     if @last_event != status {
-      connection.send("EVENT {status}\n")
+      send_now(edit connection, "EVENT {status}")
       connection.mark_idle()
       @last_event = status
     }
