@@ -76,6 +76,7 @@ The errors are `args` (the wrong words), `range` (a bad number), `missing` (no s
 **The commands**
 - `SELECT`, `VISIBILITY` and `LIMIT` change just their own setting. `FAIL` and `TAG` record just that failure or tag, and kill just the circuits that it cuts off. `REPAIR` clears just that failure.
 - A change gets `OK` only after the store has accepted it.
+- Nobody becomes the electrician unless Stet's token check has accepted their token.
 
 **The judgments**
 - A row is called unusable exactly when it's over one of its limits, and a direction exactly when a row that it needs is. Each dark lamp counts once, and neighbors are the lamps next to each other on the ground, whichever circuits feed them.
@@ -88,12 +89,12 @@ The errors are `args` (the wrong words), `range` (a bad number), `missing` (no s
 
 ### Where the proofs stop
 
-They're about the state and the judgments, from a request that has been parsed to an answer that has yet to be worded. They take the layout, the first limits and the brightness bands as given, and assume that Stet's store works as it says. The interlock, and that a circuit that's cut off is dead, are also checked at run time on the state that's read from disk.
+They're about the state and the judgments, from a request that has been parsed to an answer that has yet to be worded. They take the layout, the first limits and the brightness bands as given, and assume that Stet's store and token check work as they say. The interlock, and that a circuit that's cut off is dead, are also checked at run time on the state that's read from disk.
 
 ### What's only tested
 
 - **The protocol:** reading commands, handing each to the store, the wording of replies, the status line's `dark` total, and the half-second beat. Drawn runs of commands and restarts are checked against a plain model in src/model.tests, which shares no code with the server.
-- **Signing in,** and that one token can take off another's tag.
+- **Signing in:** reading the tokens, that a right one is accepted, and that one token can take off another's tag.
 - **Restarts:** a confirmed tag, untag, limit, failure or repair survives crashes, power failures and disk faults.
 - **Events:** a watcher hears of each change, one that stops reading holds nobody up, and no event splits a listing.
 - **Connections:** callers acting at once, the limits on a line's length and time, and shutdown. The scripts in test/ run the built server with 200 watchers, and until it's full.

@@ -14,6 +14,10 @@ pub fn read_tokens() -> config.Tokens {
 }
 
 pub fn verify(socket: net.Conn, token: Str, tokens: config.Tokens) -> Electrician? {
+  claim if result is not none {
+    auth_throttle.verify_token_text(_, token, tokens) returned :valid(_)
+  }
+
   match auth_throttle.verify_token_text(socket, token, tokens) {
     :valid(_) => Electrician {}
     :invalid | :try_later => none
