@@ -1,15 +1,20 @@
 # Notes
 
 ## Open questions about the spec
-- **Which lamps are neighbors?** Those that follow one another along one row, whichever circuits feed them. Lamps in different rows, such as two that face each other across the runway, aren't.
+- **Which lamps are neighbors?** Those that follow one another along one row, whichever circuits feed them. Lamps in different rows aren't, even at the runway's four corners. `threshold09 12` and `north 1` stand 2 m apart, closer than any two in a row, and with both failed the runway is still usable. The alternative is to count each corner's edge lamp toward the threshold's limit on neighbors.
 - **What does a limit cover?** Each row has its own two limits, so the runway's two edges are counted apart. There's no limit on the airfield as a whole.
-- **May a limit excuse a whole row?** Yes. It can be from 0 up to the row's number of lamps, so at the top that row may be wholly dark and the runway still usable. Any caller can set it.
-- **Who is the tower?** The spec names no sign-in, but a tag would protect nobody if the tower could take it off. So tags need the electrician's token, and every other command is open to any caller.
+- **May a limit excuse a whole row?** Yes. It can be from 0 up to the row's number of lamps. With every limit at the top and both supplies failed, the tower is told `usable`, with no warning, while all 205 lamps are dark. The alternative is a ceiling that no limit may pass.
+- **Who is the tower?** The spec names no sign-in, but a tag would protect nobody if the tower could take it off. So tags need the electrician's token, and every other command is open to any caller. That includes `LIMIT`, so the tower can reopen a closed runway by raising a limit. The alternative is to need the token for that too.
+- **Is there ever a second electrician?** The spec has one, so a circuit has one tag, and any of the tokens can take it off. If two people tag the same circuit, the first `UNTAG` lets it go live under the other. The alternative is a tag for each token.
+- **Should the repairs spare a tag?** They don't: they change the fewest lamps, and then take tags off in preference to mending a regulator or supply. With limits that allow one dead circuit in each row, every `a` circuit tagged and supply `b` failed, the list is six `UNTAG`s, where `REPAIR SUPPLY b` would do. The alternative is to list a tag only when nothing else would do.
+- **Should a warning cover regulators and supplies?** It covers only lamps. Under the first limits, one failed regulator or supply, or one tag, takes a direction straight from `usable` to `unusable`. A warning of that would always be on.
+- **Should the lights obey while nothing can be saved?** They don't. Commands get `ERR down`, or no reply if the disk hangs, and ramps wait. So a tag can't kill a circuit, the tower can't switch the lights, and watchers aren't told of the trouble. The alternative is to obey unsaved changes, which a restart would undo.
+- **Who gets a place on a full server?** Whoever came first. A caller that has sent a line keeps its place however long it's quiet, so enough of them keep out the tower and the electrician: 448, with 1,024 file descriptors. The alternative is to drop quiet callers, which could include the tower's own panel.
 
 ## What must always hold
 1. The approach lights for opposite directions are never on together, not even while one set fades.
 2. A circuit that's tagged stays dead until the electrician takes the tag off, whatever the tower does, and through a restart.
-3. The runway is called usable exactly when its dark lamps are within my limits. Neighbors go by position on the ground, and each dark lamp counts once.
+3. The runway is called usable exactly when its dark lamps are within my limits. Neighbors go by position on the ground along each row, and each dark lamp counts once.
 4. If I do the repairs that are listed, the runway is usable again, and none of them was needless.
 5. Worse visibility never gets dimmer lights, and a circuit ramps one step at a time.
 6. I'm warned while the runway is still usable, once one more failed lamp could close it.
@@ -21,8 +26,8 @@
 - `state` is `ramping` while any circuit is off its target, even if it's only dimming. `unusable` comes before `ramping`.
 - `dark` in the status line counts the whole airfield, with both approaches.
 - The repairs change as few lamps as possible, even if that means more work on regulators, supplies or tags. They reach the limits and no further, so the direction may be left marginal. Tags are listed last.
-- After a restart, each circuit carries on from its saved step. While nothing can be saved, commands get `ERR down` and ramps wait.
-- Any of the tokens can take off any tag. With no token set, nobody can hang a tag or take one off.
+- After a restart, each circuit carries on from its saved step.
+- With no token set, nobody can hang a tag or take one off.
 - A watcher that falls behind skips to the latest status. A caller whose connection stays full of unread lines for a minute is dropped. An event never comes in the middle of a listing.
 - A quiet connection is kept open, but a line that has begun has to end within 30 seconds. When the server is full, one that has never sent a line may lose its place to a new caller.
 - Commands and names are case-sensitive.

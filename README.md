@@ -7,7 +7,9 @@ A TCP server that plays a runway's lighting regulators and lamps for a tower pan
     stet build
     ELECTRICIAN_TOKENS=nikos:put-a-long-random-token-here tmp/main --listen 127.0.0.1:9000 --data data
 
-Everything is saved in the `--data` folder. Tags need the token. Anyone who can reach the port can do all the rest, and nothing is encrypted, so keep it on a network that you trust.
+Everything is saved in the `--data` folder. If that's missing or empty, the server starts a new airfield with no tags. So after the first run, set `DATA_THERE=1`, and it refuses to start instead.
+
+Tags need the token. Anyone who can reach the port can do all the rest, and nothing is encrypted, so keep it on a network that you trust.
 
 Connect with any line-based client, such as `nc 127.0.0.1 9000`. The lines marked `>` are yours:
 
@@ -63,7 +65,7 @@ A request is one line. The reply is `OK`, `OK …` or `ERR word`, and a listing 
 
 In the status line, `state` is for the tower, and is about the selected direction: `off`, `ramping`, `usable` or `unusable`. After `SELECT off`, it's `ramping` until the lights are out. `09` and `27` are for the electrician, and are judged even with the lights off: `usable`, `marginal` or `unusable`. Marginal is still usable, but one more failed lamp could end that. `ROWS` names those lamps as `critical`.
 
-The errors are `args` (the wrong words), `range` (a bad number), `missing` (no such row, lamp, circuit or direction) and `denied` (not signed in). These also close the connection: `unknown` (no such command), `token` (a wrong one), `long` (a line over 1,024 bytes), `full` (too many callers) and `down`. After `down` or no reply, a change may or may not have been saved, and it's safe to send it again.
+The errors are `args` (the wrong words), `range` (a bad number), `missing` (no such row, lamp, circuit or direction) and `denied` (not signed in). These also close the connection: `unknown` (no such command), `token` (a wrong one), `long` (a line over 1,024 bytes), `full` (too many callers) and `down`. After `down` or no reply, a change may or may not have been saved, and it's safe to send it again. But an `UNTAG` that's sent again also takes off a tag that someone has hung in the meantime.
 
 ## What's proved
 
@@ -79,7 +81,7 @@ The errors are `args` (the wrong words), `range` (a bad number), `missing` (no s
 - Nobody becomes the electrician unless Stet's token check has accepted their token.
 
 **The judgments**
-- A row is called unusable exactly when it's over one of its limits, and a direction exactly when a row that it needs is. Each dark lamp counts once, and neighbors are the lamps next to each other on the ground, whichever circuits feed them.
+- A row is called unusable exactly when it's over one of its limits, and a direction exactly when a row that it needs is. Each dark lamp counts once, and neighbors are the lamps next to each other along one row, whichever circuits feed them. Lamps in different rows are never neighbors, however close they stand.
 - Otherwise, a row or a direction is called marginal exactly when one more failed lamp could close it. A row's critical lamps are just those that would.
 - The tower is told `usable` exactly when its direction is within the limits and every circuit is at its target, and `off` exactly when no direction is selected and every circuit is dead.
 
@@ -89,12 +91,14 @@ The errors are `args` (the wrong words), `range` (a bad number), `missing` (no s
 
 ### Where the proofs stop
 
-They're about the state and the judgments, from a request that has been parsed to an answer that has yet to be worded. They take the layout, the first limits and the brightness bands as given, and assume that Stet's store and token check work as they say. The interlock, and that a circuit that's cut off is dead, are also checked at run time on the state that's read from disk.
+`usable` means only that the dark lamps are within your limits, which any caller can raise until they excuse every lamp.
+
+The proofs are about the state and the judgments, from a request that has been parsed to an answer that has yet to be worded. They take the layout, the first limits and the brightness bands as given, and assume that Stet's store and token check work as they say. The interlock, and that a circuit that's cut off is dead, are also checked at run time on the state that's read from disk.
 
 ### What's only tested
 
 - **The protocol:** reading commands, handing each to the store, the wording of replies, the status line's `dark` total, and the half-second beat. Drawn runs of commands and restarts are checked against a plain model in src/model.tests, which shares no code with the server.
 - **Signing in:** reading the tokens, that a right one is accepted, and that one token can take off another's tag.
 - **Restarts:** a confirmed tag, untag, limit, failure or repair survives crashes, power failures and disk faults.
-- **Events:** a watcher hears of each change, one that stops reading holds nobody up, and no event splits a listing.
+- **Events:** a watcher hears of each change of status, even while its own commands wait for the disk. One that stops reading holds nobody up, and no event splits a listing.
 - **Connections:** callers acting at once, the limits on a line's length and time, and shutdown. The scripts in test/ run the built server with 200 watchers, and until it's full.

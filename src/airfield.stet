@@ -245,8 +245,9 @@ pub fn Airfield.verdict(self) -> Verdict {
     (result is :unusable) == not usability.allows_landing(@outages, @limits, direction)
   }
 
-  // No plane is sent to a dark runway: every circuit that the judgment counted on is at full
-  // strength for the visibility, and the far approach is off. Nor is one kept waiting after that.
+  // No plane is cleared until every circuit that the judgment counted on is at full strength for
+  // the visibility, and the far approach is off. Nor is one kept waiting after that. How much of
+  // the runway may be dark is up to the limits alone.
   claim if @direction is some(direction) {
     (result is :usable)
       == (usability.allows_landing(@outages, @limits, direction) and @is_settled())

@@ -15,6 +15,19 @@ test "lamps that face each other across the runway aren't neighbors" {
   expect is_usable(failed(:north, [7]).union(failed(:south, [7])), Limits {}, :eastbound)
 }
 
+test "lamps in different rows aren't neighbors even at a corner, where they're 2 m apart" {
+  corner = failed(:threshold09, [12]).union(failed(:north, [1]))
+  expect is_usable(corner, Limits {}, :eastbound)
+}
+
+test "the highest limits excuse a runway that's wholly dark" {
+  limits = Limits {
+    by_row: Map.of(Row.all, row => (row, Limit { total: row.lamps, together: row.lamps })),
+  }
+
+  expect condition(Set.of([:supply(:a), :supply(:b)]), limits, :eastbound) is :usable
+}
+
 test "an approach only matters to its own direction, and a threshold matters to both" {
   expect not is_usable(failed(:approach09, [1, 2]), Limits {}, :eastbound)
   expect is_usable(failed(:approach09, [1, 2]), Limits {}, :westbound)
