@@ -204,6 +204,57 @@ test "sending the listed repairs back makes the runway usable" {
   })
 }
 
+// ## Limits
+
+test "a total has to be less than the row's number of lamps, and `together` may equal it" {
+  with_server(() => {
+    command("electrician", ["SIGNIN {token}"])
+    for limit in ["north 31 1", "threshold09 12 12", "north 30 32"] {
+      expect send("electrician", "LIMIT {limit}") == "ERR range"
+    }
+
+    command("electrician", ["LIMIT north 30 31"])
+    command("electrician", ["FAIL REGULATOR north a", "FAIL REGULATOR north b"])
+    expect send("electrician", "ROWS").lines().has("north unusable dark=31/30 together=31/31")
+  })
+}
+
+test "the highest limits don't excuse a black runway" {
+  with_server(() => {
+    command("electrician", ["SIGNIN {token}"])
+    for row in Row.all {
+      command("electrician", ["LIMIT {row.name} {row.lamps - 1} {row.lamps}"])
+    }
+
+    command("electrician", ["SELECT 09", "FAIL SUPPLY a", "FAIL SUPPLY b"])
+    expect send("electrician", "STATUS")
+      == "OK runway=09 state=unusable visibility=0 brightness=5 09=unusable 27=unusable dark=205"
+    expect send("electrician", "REPAIRS 09") == "OK 1\nREPAIR SUPPLY b"
+  })
+}
+
+// An earlier version saved these after LIMIT north 31 31, LIMIT south 9 3, TAG north a and
+// FAIL REGULATOR north b. The empty space at the end of its log has been cut off.
+const old_start: [u8] = embed "../test/old_data/state.0"
+const old_log: [u8] = embed "../test/old_data/state.1"
+const old_end: [u8] = embed "../test/old_data/state.end"
+
+fn with_old_data(scenario: fn()) {
+  files = [("data/state.0", old_start), ("data/state.1", old_log), ("data/state.end", old_end)]
+  scenarios.run(main, settings: ["--listen", "127.0.0.1:8090"], files: files, scenario)
+}
+
+test "a saved total of a whole row counts as one less, and all else that was saved is kept" {
+  with_old_data(() => {
+    rows = send("tower", "ROWS").lines().map(line => Text(line))
+    expect rows.has("north unusable dark=31/30 together=31/31")
+    expect rows.has("south usable dark=0/9 together=0/3")
+    expect status("09") == "unusable" and status("27") == "unusable"
+    expect send("tower", "CIRCUITS")
+      .contains("north a step=0 target=0 supply=ok regulator=ok tagged=yes")
+  })
+}
+
 // ## Warnings
 
 test "a direction is marginal before it closes, even with the lights off" {
