@@ -4,7 +4,7 @@ must not panic
 
 import server/store
 import ./brightness { Step, Visibility }
-import ./layout { Circuit, Direction, Row, far_approach }
+import ./layout { Circuit, Direction, Lamp, Row, far_approach }
 import ./outages { Fault, Outage, can_energize, cuts }
 import ./patterns { Limit }
 import ./sign_in { Electrician }
@@ -233,6 +233,13 @@ pub proof fn tagged_is_dead(airfield: Airfield, circuit: Circuit) {
 
 // ## Usability
 
+// Whether the row has a lamp that works, on a circuit that's live.
+spec fn Airfield.shows_light(self, row: Row) -> Bool {
+  any lamp: Lamp {
+    lamp.row == row and not @outages.has(:lamp(lamp)) and @step(lamp.circuit()) > 0
+  }
+}
+
 // What the tower is told about the direction that it has selected.
 pub type Verdict = off | ramping | usable | unusable
 
@@ -246,11 +253,15 @@ pub fn Airfield.verdict(self) -> Verdict {
   }
 
   // No plane is cleared until every circuit that the judgment counted on is at full strength for
-  // the visibility, and the far approach is off. Nor is one kept waiting after that. How much of
-  // the runway may be dark is up to the limits alone.
+  // the visibility, and the far approach is off. Nor is one kept waiting after that.
   claim if @direction is some(direction) {
     (result is :usable)
       == (usability.allows_landing(@outages, @limits, direction) and @is_settled())
+  }
+
+  // Whatever limits were set or saved, a pilot who's cleared has some light in each row.
+  claim if result is :usable and @direction is some(direction) {
+    every row: Row { row == far_approach(direction) or @shows_light(row) }
   }
 
   if @direction is some(direction) and not usability.is_usable(@outages, @limits, direction) {

@@ -29,6 +29,10 @@ pub spec fn true_pattern(outages: Set<Outage>, row: Row) -> [Bool] {
   range_list(1, row.lamps + 1).map(number => is_out(outages, row, number))
 }
 
+spec fn is_wholly_dark(outages: Set<Outage>, row: Row) -> Bool {
+  every number in 1..=row.lamps { is_out(outages, row, number) }
+}
+
 pub fn pattern_of(outages: Set<Outage>, row: Row) -> List<Bool> {
   // **Exact counts.** Each lamp is here once, in its place, however many things are wrong with it.
   claim result == true_pattern(outages, row)
@@ -83,6 +87,8 @@ pub fn row_condition(outages: Set<Outage>, limits: Limits, row: Row) -> Conditio
     }
   }
 
+  claim if is_wholly_dark(outages, row) { result is :unusable }
+
   if not patterns.is_within(pattern_of(outages, row), limits.of(row)) { return :unusable }
   if critical_lamps(outages, limits, row).is_empty() { :usable } else { :marginal }
 }
@@ -105,6 +111,11 @@ spec fn would_close(
 
 pub fn condition(outages: Set<Outage>, limits: Limits, direction: Direction) -> Condition {
   claim (result is :unusable) == not allows_landing(outages, limits, direction)
+
+  // **No black rows.** Whatever the limits are, a row that's wholly dark closes the direction.
+  claim every row: Row {
+    if row != far_approach(direction) and is_wholly_dark(outages, row) { result is :unusable }
+  }
 
   // **No surprises.** One lamp never closes a direction that had no warning.
   claim if result is :usable {
