@@ -3,7 +3,6 @@
 ## Open questions about the spec
 - **Which lamps are neighbors?** Those that follow one another along one row, whichever circuits feed them. Lamps in different rows aren't, even at the runway's four corners. `threshold09 12` and `north 1` stand 2 m apart, closer than any two in a row, and with both failed the runway is still usable. The alternative is to count each corner's edge lamp toward the threshold's limit on neighbors.
 - **What does a limit cover?** Each row has its own two limits, so the runway's two edges are counted apart. There's no limit on the airfield as a whole.
-- **May a limit excuse a whole row?** Yes. It can be from 0 up to the row's number of lamps. With every limit at the top and both supplies failed, the tower is told `usable`, with no warning, while all 205 lamps are dark. The alternative is a ceiling that no limit may pass.
 - **Who is the tower?** The spec names no sign-in, but a tag would protect nobody if the tower could take it off. So tags need the electrician's token, and every other command is open to any caller. That includes `LIMIT`, so the tower can reopen a closed runway by raising a limit. The alternative is to need the token for that too.
 - **Is there ever a second electrician?** The spec has one, so a circuit has one tag, and any of the tokens can take it off. If two people tag the same circuit, the first `UNTAG` lets it go live under the other. The alternative is a tag for each token.
 - **Should the repairs spare a tag?** They don't: they change the fewest lamps, and then take tags off in preference to mending a regulator or supply. With limits that allow one dead circuit in each row, every `a` circuit tagged and supply `b` failed, the list is six `UNTAG`s, where `REPAIR SUPPLY b` would do. The alternative is to list a tag only when nothing else would do.
@@ -18,9 +17,11 @@
 4. If I do the repairs that are listed, the runway is usable again, and none of them was needless.
 5. Worse visibility never gets dimmer lights, and a circuit ramps one step at a time.
 6. I'm warned while the runway is still usable, once one more failed lamp could close it.
+7. A direction is never called usable or marginal while a row that it needs is wholly dark, whatever limits were set or saved.
 
 ## Other rules
 - A new airfield has its lights off, and takes the visibility as 0 until the first report. A report never expires.
+- A total that an earlier version saved, and that equals the row's number of lamps, counts as one less everywhere, and `ROWS` shows it so.
 - A tag, or a failed regulator or supply, cuts a live circuit at once, even if that closes the runway. When it's cleared, the circuit ramps up from 0.
 - A command that's already in effect, such as failing a failed lamp, is answered `OK`.
 - `state` is `ramping` while any circuit is off its target, even if it's only dimming. `unusable` comes before `ramping`.

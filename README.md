@@ -53,7 +53,7 @@ A request is one line. The reply is `OK`, `OK …` or `ERR word`, and a listing 
 | `SELECT 09`, `SELECT 27`, `SELECT off` | Chooses the landing direction, or switches the lights off |
 | `VISIBILITY meters` | Reports the visibility |
 | `FAIL part`, `REPAIR part` | The part is `LAMP north 7`, `REGULATOR north a` or `SUPPLY a` |
-| `LIMIT row total together` | Sets how many of the row's lamps may be dark in all, and how many next to each other |
+| `LIMIT row total together` | Sets how many of the row's lamps may be dark in all, and how many next to each other. `total` has to be less than the row's number of lamps, and `together` may equal it |
 | `SIGNIN token` | Makes this connection the electrician's |
 | `TAG row a`, `UNTAG row a` | Hangs a maintenance tag on a circuit, or takes it off. For the electrician only |
 | `STATUS` | One line, as above |
@@ -82,6 +82,7 @@ The errors are `args` (the wrong words), `range` (a bad number), `missing` (no s
 
 **The judgments**
 - A row is called unusable exactly when it's over one of its limits, and a direction exactly when a row that it needs is. Each dark lamp counts once, and neighbors are the lamps next to each other along one row, whichever circuits feed them. Lamps in different rows are never neighbors, however close they stand.
+- A row that's wholly dark is unusable, and so is each direction that needs it, whatever limits were set or saved. When the tower is told `usable`, each row that it needs has a lamp alight.
 - Otherwise, a row or a direction is called marginal exactly when one more failed lamp could close it. A row's critical lamps are just those that would.
 - The tower is told `usable` exactly when its direction is within the limits and every circuit is at its target, and `off` exactly when no direction is selected and every circuit is dead.
 
@@ -91,7 +92,7 @@ The errors are `args` (the wrong words), `range` (a bad number), `missing` (no s
 
 ### Where the proofs stop
 
-`usable` means only that the dark lamps are within your limits, which any caller can raise until they excuse every lamp.
+`usable` means only that the dark lamps are within your limits, which any caller can raise until they excuse all but one lamp in each row.
 
 The proofs are about the state and the judgments, from a request that has been parsed to an answer that has yet to be worded. They take the layout, the first limits and the brightness bands as given, and assume that Stet's store and token check work as they say. The interlock, and that a circuit that's cut off is dead, are also checked at run time on the state that's read from disk.
 

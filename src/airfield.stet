@@ -6,9 +6,8 @@ import server/store
 import ./brightness { Step, Visibility }
 import ./layout { Circuit, Direction, Lamp, Row, far_approach }
 import ./outages { Fault, Outage, can_energize, cuts }
-import ./patterns { Limit }
 import ./sign_in { Electrician }
-import ./usability { Limits }
+import ./usability { Limits, RowLimit }
 
 pub type Airfield {
   pub readonly direction: Direction? = none,  // With none, the lights are switched off.
@@ -43,12 +42,12 @@ pub fn Airfield.select(edit self, direction: Direction?) { @direction = directio
 
 pub fn Airfield.report_visibility(edit self, visibility: Visibility) { @visibility = visibility }
 
-pub fn Airfield.set_limit(edit self, row: Row, limit: Limit) {
-  claim every other: Row {
-    @limits.of(other) == if other == row { limit } else { (old @limits).of(other) }
+pub fn Airfield.set_limit(edit self, setting: RowLimit) {
+  claim every row: Row {
+    @limits.of(row) == if row == setting.row { setting.limit } else { (old @limits).of(row) }
   }
 
-  @limits.by_row[row] = limit
+  @limits.by_row[setting.row] = setting.limit
 }
 
 // ## Outages
@@ -260,8 +259,13 @@ pub fn Airfield.verdict(self) -> Verdict {
   }
 
   // Whatever limits were set or saved, a pilot who's cleared has some light in each row.
-  claim if result is :usable and @direction is some(direction) {
-    every row: Row { row == far_approach(direction) or @shows_light(row) }
+  claim every direction: Direction, row: Row {
+    if result is :usable and @direction == direction and row != far_approach(direction) {
+      @shows_light(row)
+    }
+  } by {
+    usability.needed_row_has_a_lamp(@outages, @limits, direction, row)
+    settled_row_shows_light(self, direction, row)
   }
 
   if @direction is some(direction) and not usability.is_usable(@outages, @limits, direction) {
@@ -270,4 +274,18 @@ pub fn Airfield.verdict(self) -> Verdict {
 
   if not @is_steady() { return :ramping }
   if @direction is none { :off } else { :usable }
+}
+
+proof fn settled_row_shows_light(airfield: Airfield, direction: Direction, row: Row) {
+  require airfield.is_settled(), airfield.direction == direction, row != far_approach(direction)
+  require not usability.is_wholly_dark(airfield.outages, row)
+
+  claim airfield.shows_light(row)
+
+  prove every number in 1..=row.lamps {
+    spec lamp = Lamp { row, number }
+    if not usability.is_out(airfield.outages, row, number) {
+      not airfield.outages.has(:lamp(lamp)) and airfield.step(lamp.circuit()) > 0
+    }
+  }
 }

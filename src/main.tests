@@ -624,6 +624,7 @@ type LowLimit = Int where 0 <= it <= 3
 type Meters = Int where 0 <= it <= 6_000
 
 type Part = lamp(Row, LowNumber) | regulator(Row, Supply) | supply(Supply)
+type Total = low(LowLimit) | all_but_one | whole_row
 type Caller = tower | nikos | eleni
 type Stop = shutdown | crash | power_cut
 
@@ -635,7 +636,7 @@ type Action =
   | fail_part(Part)
   | repair(Part)
   | repair_one(pick: Size)
-  | limit(Row, total: LowLimit?, together: LowLimit)  // With none, the total is the whole row.
+  | limit(Row, Total, together: LowLimit)
   | tag(Caller, Row, Supply)
   | untag(Caller, Row, Supply)
   | untag_one(Caller, pick: Size)
@@ -678,6 +679,23 @@ fn untag_in_both(edit plain: Model, caller: Caller, circuit: Str) {
   if caller is not :tower { plain.tagged.swap_remove(circuit) }
 }
 
+fn limit_in_both(edit plain: Model, row: Row, total: Total, together: Int) {
+  lamps: Int = match total {
+    :low(count) => count
+    :all_but_one => row.lamps - 1
+    :whole_row => row.lamps
+  }
+
+  request = "LIMIT {row.name} {lamps} {together}"
+  if total is :whole_row {
+    expect call([request]) == ["ERR range"]
+    return
+  }
+
+  expect call([request]) == ["OK"]
+  plain.limits[row.name] = (lamps, together)
+}
+
 fn act_on_both(edit plain: Model, action: Action) {
   match action {
     :select(direction) => {
@@ -696,10 +714,7 @@ fn act_on_both(edit plain: Model, action: Action) {
     :repair_one(pick) => if one_of(plain.failed, pick) is some(part) {
       repair_in_both(edit plain, part)
     }
-    :limit(row, total, together) => {
-      expect call(["LIMIT {row.name} {total else row.lamps} {together}"]) == ["OK"]
-      plain.limits[row.name] = (total else row.lamps, together)
-    }
+    :limit(row, total, together) => limit_in_both(edit plain, row, total, together)
     :tag(caller, row, supply) => {
       caller.ask("TAG {row.name} {supply.name}")
       if caller is not :tower { plain.tagged.add("{row.name} {supply.name}") }

@@ -5,6 +5,7 @@ import ./brightness { Visibility }
 import ./layout { Circuit, Direction, Lamp, Row, Supply }
 import ./outages { Fault }
 import ./patterns { Limit }
+import ./usability { RowLimit }
 
 pub type Request =
   | query(Query)
@@ -20,7 +21,7 @@ pub type Query = status | rows | circuits | lamps(Row) | repairs(Direction)
 pub type Command =
   | select(Direction?)
   | report_visibility(Visibility)
-  | set_limit(Row, Limit)
+  | set_limit(RowLimit)
   | fail_part(Fault)
   | repair(Fault)
 
@@ -43,7 +44,8 @@ pub fn parse(line: [u8]) -> Request fails ParseError {
     ["SELECT", "off"] => :command(:select(none))
     ["SELECT", direction] => :command(:select(parse_direction(direction)))
     ["VISIBILITY", meters] => :command(:report_visibility(parse_number(meters)))
-    ["LIMIT", row, total, together] => :command(parse_limit(parse_row(row), total, together))
+    ["LIMIT", row, total, together] =>
+      :command(:set_limit(parse_limit(parse_row(row), total, together)))
     ["FAIL", ..] => :command(:fail_part(parse_part(words[1..])))
     ["REPAIR", ..] => :command(:repair(parse_part(words[1..])))
     ["WATCH"] => :watch
@@ -80,13 +82,18 @@ fn parse_lamp(row: Row, word: Str) -> Lamp {
   Lamp { row, number }
 }
 
-fn parse_limit(row: Row, total: Str, together: Str) -> Command {
-  :set_limit(row, Limit { total: parse_count(row, total), together: parse_count(row, together) })
+fn parse_limit(row: Row, total: Str, together: Str) -> RowLimit {
+  limit = Limit {
+    total: parse_count(total, row.lamps - 1),
+    together: parse_count(together, row.lamps),
+  }
+
+  RowLimit { row, limit }
 }
 
-fn parse_count(row: Row, word: Str) -> Size {
+fn parse_count(word: Str, most: Size) -> Size {
   count = parse_number(word)
-  if count > row.lamps { fail ParseError.range }
+  if count > most { fail ParseError.range }
   count
 }
 

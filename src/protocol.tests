@@ -19,5 +19,7 @@ expect parse("FAIL") fails :args
 expect parse("TAG center b") == :tag(Circuit { row: :center, supply: :b })
 expect parse("REPAIR TAG center b") fails :args
 
-expect parse("LIMIT north 31 0") == :command(:set_limit(:north, Limit { total: 31, together: 0 }))
-expect parse("LIMIT north {each("32 1", "1 32", "-1 1")}") fails :range
+expect parse("LIMIT north 30 0")
+  == :command(:set_limit(RowLimit { row: :north, limit: Limit { total: 30, together: 0 } }))
+
+expect parse("LIMIT north {each("31 0", "32 1", "1 32", "-1 1")}") fails :range

@@ -129,7 +129,7 @@ spec fn is_effect_of(command: Command, before: Airfield, after: Airfield) -> Boo
     and keeps_steps(before, after)
     and every row: Row {
       after.limits.of(row) == match command {
-        :set_limit(named, limit) if named == row => limit
+        :set_limit(setting) if setting.row == row => setting.limit
         else => before.limits.of(row)
       }
     }
@@ -151,7 +151,7 @@ fn obey(edit airfield: Airfield, command: Command) {
   match command {
     :select(direction) => airfield.select(direction)
     :report_visibility(visibility) => airfield.report_visibility(visibility)
-    :set_limit(row, limit) => airfield.set_limit(row, limit)
+    :set_limit(setting) => airfield.set_limit(setting)
     :fail_part(fault) => airfield.fail_part(fault)
     :repair(fault) => airfield.repair(fault)
   }

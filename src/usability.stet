@@ -8,9 +8,14 @@ import ./patterns { Limit }
 // The limits that the user has set.
 pub data Limits { by_row: Map<Row, Limit> = Map() }
 
-// Until it's set, 85% of a row has to work, with no two dark lamps next to each other.
+// A limit that may be set. It can't excuse the whole row.
+pub data RowLimit { row: Row, limit: Limit } where limit.total < row.lamps
+
+// Until it's set, 85% of a row has to work, with no two dark lamps next to each other. Older data
+// may have a total of the whole row, which counts as one less.
 pub fn Limits.of(self, row: Row) -> Limit {
-  @by_row.get(row) else Limit { total: row.lamps * 15 / 100, together: 1 }
+  saved = @by_row.get(row) else return Limit { total: row.lamps * 15 / 100, together: 1 }
+  Limit { ..saved, total: min(saved.total, row.lamps - 1) }
 }
 
 // This restates the wiring for the claims, and shares nothing with the code that they check.
@@ -29,7 +34,7 @@ pub spec fn true_pattern(outages: Set<Outage>, row: Row) -> [Bool] {
   range_list(1, row.lamps + 1).map(number => is_out(outages, row, number))
 }
 
-spec fn is_wholly_dark(outages: Set<Outage>, row: Row) -> Bool {
+pub spec fn is_wholly_dark(outages: Set<Outage>, row: Row) -> Bool {
   every number in 1..=row.lamps { is_out(outages, row, number) }
 }
 
@@ -115,6 +120,8 @@ pub fn condition(outages: Set<Outage>, limits: Limits, direction: Direction) -> 
   // **No black rows.** Whatever the limits are, a row that's wholly dark closes the direction.
   claim every row: Row {
     if row != far_approach(direction) and is_wholly_dark(outages, row) { result is :unusable }
+  } by {
+    needed_row_has_a_lamp(outages, limits, direction, row)
   }
 
   // **No surprises.** One lamp never closes a direction that had no warning.
@@ -209,6 +216,18 @@ proof fn critical_lamp_closes(
     }
   } by {
     patterns.brighter_still_meets(with_lamp, true_pattern(later, lamp.row), limits.of(lamp.row))
+  }
+}
+
+// No limits can open a runway that lacks a whole row.
+pub proof fn needed_row_has_a_lamp(
+  outages: Set<Outage>,
+  limits: Limits,
+  direction: Direction,
+  row: Row,
+) {
+  claim if allows_landing(outages, limits, direction) and row != far_approach(direction) {
+    not is_wholly_dark(outages, row)
   }
 }
 

@@ -20,12 +20,12 @@ test "lamps in different rows aren't neighbors even at a corner, where they're 2
   expect is_usable(corner, Limits {}, :eastbound)
 }
 
-test "the highest limits excuse a runway that's wholly dark" {
+test "saved totals of whole rows don't excuse a runway that's wholly dark" {
   limits = Limits {
     by_row: Map.of(Row.all, row => (row, Limit { total: row.lamps, together: row.lamps })),
   }
 
-  expect condition(Set.of([:supply(:a), :supply(:b)]), limits, :eastbound) is :usable
+  expect condition(Set.of([:supply(:a), :supply(:b)]), limits, :eastbound) is :unusable
 }
 
 test "an approach only matters to its own direction, and a threshold matters to both" {
