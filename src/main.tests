@@ -206,6 +206,46 @@ test "sending the listed repairs back makes the runway usable" {
 
 // ## Limits
 
+test "a limit needs the sign-in, and a badly formed one gets its own error first" {
+  with_server(() => {
+    expect send("caller", "LIMIT north 8 2") == "ERR denied"
+    expect send("caller", "LIMIT nowhere 1 1") == "ERR missing"
+    expect send("caller", "LIMIT north 31 1") == "ERR range"
+    expect send("caller", "LIMIT north 8") == "ERR args"
+    expect send("caller", "ROWS").lines().has("north usable dark=0/4 together=0/1")
+
+    command("caller", ["SIGNIN {token}", "LIMIT north 8 2"])
+    expect send("caller", "ROWS").lines().has("north usable dark=0/8 together=0/2")
+
+    send_sigterm()
+    start([])
+    expect send("after", "ROWS").lines().has("north usable dark=0/8 together=0/2")
+  })
+}
+
+test "the tower can't reopen a closed runway, even while the electrician is signed in" {
+  with_server(() => {
+    command("tower", ["SELECT 09", "FAIL LAMP north 7", "FAIL LAMP north 8"])
+    command("electrician", ["SIGNIN {token}"])
+    expect send("tower", "LIMIT north 4 2") == "ERR denied"
+    expect send("tower", "STATUS")
+      == "OK runway=09 state=unusable visibility=0 brightness=5 09=unusable 27=unusable dark=2"
+  })
+}
+
+test "when the tower and the electrician send a limit at once, only the electrician's counts" {
+  with_server(() => {
+    simulate(only: [], () => {
+      _ = tasks.all(
+        () => command("electrician", ["SIGNIN {token}", "LIMIT north 2 1"]),
+        () => { expect send("tower", "LIMIT north 9 9") == "ERR denied" },
+      )
+    })
+
+    expect send("tower", "ROWS").lines().has("north usable dark=0/2 together=0/1")
+  })
+}
+
 test "a total has to be less than the row's number of lamps, and `together` may equal it" {
   with_server(() => {
     command("electrician", ["SIGNIN {token}"])
@@ -439,8 +479,9 @@ test "a wrong token closes the connection" {
   })
 }
 
-test "with no token set, nobody can sign in" {
+test "with no token set, nobody can sign in or change a limit" {
   scenarios.run(main, settings: ["--listen", "127.0.0.1:8090"], () => {
+    expect send("tower", "LIMIT north 8 2") == "ERR denied"
     expect send("tower", "SIGNIN {token}") == "ERR token"
   })
 }
