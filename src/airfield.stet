@@ -27,6 +27,8 @@ pub type Airfield {
       if (old self).is_tagged(circuit) { @is_tagged(circuit) }
     }
   }
+  // Only `set_limit` changes a limit.
+  claim every method except [set_limit] { identical(@limits, old @limits) }
   // Only a ramp raises a circuit's step.
   claim every method except [ramp] {
     every circuit: Circuit { @step(circuit) <= (old self).step(circuit) }

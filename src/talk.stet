@@ -95,6 +95,9 @@ fn Session.respond(edit self, request: Request, socket: net.Conn, tokens: config
     request == :untag(circuit) and (old @electrician) is not none
   }
 
+  // A limit is set only for a caller who has signed in.
+  claim before Airfield.set_limit(_, _) { (old @electrician) is not none }
+
   // A new airfield would have no tags. The exception is for the store, and not for these closures.
   claim never uses Airfield.new except [state.change, state.current]
 
@@ -140,6 +143,9 @@ fn obey(edit airfield: Airfield, command: Command) {
 
   // No command turns a circuit up. That's left to the ramp, and its interlock.
   claim every circuit: Circuit { airfield.step(circuit) <= (old airfield).step(circuit) }
+
+  // Nothing that the tower can send changes a limit.
+  claim identical(airfield.limits, old airfield.limits)
 
   // Nothing that the tower can send takes a tag off, or puts current in a tagged circuit.
   claim every circuit: Circuit {
