@@ -3,7 +3,6 @@
 ## Open questions about the spec
 - **Which lamps are neighbors?** Those that follow one another along one row, whichever circuits feed them. Lamps in different rows aren't, even at the runway's four corners. `threshold09 12` and `north 1` stand 2 m apart, closer than any two in a row, and with both failed the runway is still usable. The alternative is to count each corner's edge lamp toward the threshold's limit on neighbors.
 - **What does a limit cover?** Each row has its own two limits, so the runway's two edges are counted apart. There's no limit on the airfield as a whole.
-- **Who is the tower?** The spec names no sign-in, but a tag would protect nobody if the tower could take it off. So tags need the electrician's token, and every other command is open to any caller. That includes `LIMIT`, so the tower can reopen a closed runway by raising a limit. The alternative is to need the token for that too.
 - **Is there ever a second electrician?** The spec has one, so a circuit has one tag, and any of the tokens can take it off. If two people tag the same circuit, the first `UNTAG` lets it go live under the other. The alternative is a tag for each token.
 - **Should the repairs spare a tag?** They don't: they change the fewest lamps, and then take tags off in preference to mending a regulator or supply. With limits that allow one dead circuit in each row, every `a` circuit tagged and supply `b` failed, the list is six `UNTAG`s, where `REPAIR SUPPLY b` would do. The alternative is to list a tag only when nothing else would do.
 - **Should a warning cover regulators and supplies?** It covers only lamps. Under the first limits, one failed regulator or supply, or one tag, takes a direction straight from `usable` to `unusable`. A warning of that would always be on.
@@ -18,6 +17,7 @@
 5. Worse visibility never gets dimmer lights, and a circuit ramps one step at a time.
 6. I'm warned while the runway is still usable, once one more failed lamp could close it.
 7. A direction is never called usable or marginal while a row that it needs is wholly dark, whatever limits were set or saved.
+8. Nothing that a caller can send without signing in changes a limit.
 
 ## Other rules
 - A new airfield has its lights off, and takes the visibility as 0 until the first report. A report never expires.
@@ -28,7 +28,6 @@
 - `dark` in the status line counts the whole airfield, with both approaches.
 - The repairs change as few lamps as possible, even if that means more work on regulators, supplies or tags. They reach the limits and no further, so the direction may be left marginal. Tags are listed last.
 - After a restart, each circuit carries on from its saved step.
-- With no token set, nobody can hang a tag or take one off.
 - A watcher that falls behind skips to the latest status. A caller whose connection stays full of unread lines for a minute is dropped. An event never comes in the middle of a listing.
 - A quiet connection is kept open, but a line that has begun has to end within 30 seconds. When the server is full, one that has never sent a line may lose its place to a new caller.
 - Commands and names are case-sensitive.

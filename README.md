@@ -9,7 +9,7 @@ A TCP server that plays a runway's lighting regulators and lamps for a tower pan
 
 Everything is saved in the `--data` folder. If that's missing or empty, the server starts a new airfield with no tags. So after the first run, set `DATA_THERE=1`, and it refuses to start instead.
 
-Tags need the token. Anyone who can reach the port can do all the rest, and nothing is encrypted, so keep it on a network that you trust.
+Tags and limits need the token. With no token set, nobody can change a limit, hang a tag or take one off. Anyone who can reach the port can do all the rest, and nothing is encrypted, so keep it on a network that you trust.
 
 Connect with any line-based client, such as `nc 127.0.0.1 9000`. The lines marked `>` are yours:
 
@@ -53,7 +53,7 @@ A request is one line. The reply is `OK`, `OK …` or `ERR word`, and a listing 
 | `SELECT 09`, `SELECT 27`, `SELECT off` | Chooses the landing direction, or switches the lights off |
 | `VISIBILITY meters` | Reports the visibility |
 | `FAIL part`, `REPAIR part` | The part is `LAMP north 7`, `REGULATOR north a` or `SUPPLY a` |
-| `LIMIT row total together` | Sets how many of the row's lamps may be dark in all, and how many next to each other. `total` has to be less than the row's number of lamps, and `together` may equal it |
+| `LIMIT row total together` | Sets how many of the row's lamps may be dark in all, and how many next to each other. `total` has to be less than the row's number of lamps, and `together` may equal it. For the electrician only |
 | `SIGNIN token` | Makes this connection the electrician's |
 | `TAG row a`, `UNTAG row a` | Hangs a maintenance tag on a circuit, or takes it off. For the electrician only |
 | `STATUS` | One line, as above |
@@ -65,7 +65,7 @@ A request is one line. The reply is `OK`, `OK …` or `ERR word`, and a listing 
 
 In the status line, `state` is for the tower, and is about the selected direction: `off`, `ramping`, `usable` or `unusable`. After `SELECT off`, it's `ramping` until the lights are out. `09` and `27` are for the electrician, and are judged even with the lights off: `usable`, `marginal` or `unusable`. Marginal is still usable, but one more failed lamp could end that. `ROWS` names those lamps as `critical`.
 
-The errors are `args` (the wrong words), `range` (a bad number), `missing` (no such row, lamp, circuit or direction) and `denied` (not signed in). These also close the connection: `unknown` (no such command), `token` (a wrong one), `long` (a line over 1,024 bytes), `full` (too many callers) and `down`. After `down` or no reply, a change may or may not have been saved, and it's safe to send it again. But an `UNTAG` that's sent again also takes off a tag that someone has hung in the meantime.
+The errors are `args` (the wrong words), `range` (a bad number), `missing` (no such row, lamp, circuit or direction) and `denied` (not signed in). A badly formed line gets its own error before `denied`. Those leave the connection open, and these close it: `unknown` (no such command), `token` (a wrong one), `long` (a line over 1,024 bytes), `full` (too many callers) and `down`. After `down` or no reply, a change may or may not have been saved, and it's safe to send it again. But an `UNTAG` that's sent again also takes off a tag that someone has hung in the meantime.
 
 ## What's proved
 
@@ -77,6 +77,7 @@ The errors are `args` (the wrong words), `range` (a bad number), `missing` (no s
 
 **The commands**
 - `SELECT`, `VISIBILITY` and `LIMIT` change just their own setting. `FAIL` and `TAG` record just that failure or tag, and kill just the circuits that it cuts off. `REPAIR` clears just that failure.
+- Nothing that a caller can send without signing in changes a limit.
 - A change gets `OK` only after the store has accepted it.
 - Nobody becomes the electrician unless Stet's token check has accepted their token.
 
@@ -92,7 +93,7 @@ The errors are `args` (the wrong words), `range` (a bad number), `missing` (no s
 
 ### Where the proofs stop
 
-`usable` means only that the dark lamps are within your limits, which any caller can raise until they excuse all but one lamp in each row.
+`usable` means only that the dark lamps are within your limits, which the electrician can raise until they excuse all but one lamp in each row.
 
 The proofs are about the state and the judgments, from a request that has been parsed to an answer that has yet to be worded. They take the layout, the first limits and the brightness bands as given, and assume that Stet's store and token check work as they say. The interlock, and that a circuit that's cut off is dead, are also checked at run time on the state that's read from disk.
 

@@ -27,7 +27,7 @@ pub type Airfield {
       if (old self).is_tagged(circuit) { @is_tagged(circuit) }
     }
   }
-  // Only `set_limit` changes a limit.
+  // Only `set_limit`, which takes an Electrician, changes a limit.
   claim every method except [set_limit] { identical(@limits, old @limits) }
   // Only a ramp raises a circuit's step.
   claim every method except [ramp] {
@@ -44,10 +44,15 @@ pub fn Airfield.select(edit self, direction: Direction?) { @direction = directio
 
 pub fn Airfield.report_visibility(edit self, visibility: Visibility) { @visibility = visibility }
 
-pub fn Airfield.set_limit(edit self, setting: RowLimit) {
+// ## The electrician's limits
+
+pub fn Airfield.set_limit(edit self, _by: Electrician, setting: RowLimit) {
   claim every row: Row {
     @limits.of(row) == if row == setting.row { setting.limit } else { (old @limits).of(row) }
   }
+
+  // Nothing else changes.
+  claim identical(self, Airfield { ..old self, limits: @limits })
 
   @limits.by_row[setting.row] = setting.limit
 }

@@ -162,9 +162,9 @@ test "two dark neighbors close a direction, until the user's limit allows them" 
       == "OK runway=09 state=unusable visibility=0 brightness=5 09=unusable 27=usable dark=2"
     expect send("tower", "ROWS").contains("approach09 unusable dark=2/4 together=2/1")
 
-    command("tower", ["LIMIT approach09 5 4"])
+    command("electrician", ["SIGNIN {token}", "LIMIT approach09 5 4"])
     expect status("state") == "usable"
-    command("tower", ["LIMIT approach09 1 4"])
+    command("electrician", ["LIMIT approach09 1 4"])
     expect status("state") == "unusable"
   })
 }
@@ -348,7 +348,7 @@ test "after changes that race, a watcher's last event is the true status" {
 test "a watcher is warned when a tighter limit makes the runway marginal" {
   with_server(() => {
     _ = send("electrician", "WATCH")
-    command("tower", ["LIMIT approach27 0 1"])
+    command("workshop", ["SIGNIN {token}", "LIMIT approach27 0 1"])
     expect events("electrician")
       == ["EVENT runway=off state=off visibility=0 brightness=5 09=usable 27=marginal dark=0"]
   })
@@ -420,6 +420,7 @@ test "a watcher whose connection stays full for a minute is dropped" {
 test "an event waits for the end of a listing that's held up partway" {
   with_server(() => {
     listing = send("tower", "LAMPS center") + "\n"
+    command("electrician", ["SIGNIN {token}"])
     _ = send("electrician", "WATCH")
 
     // The slow save keeps the replies back until this caller has stopped reading. They're more than
@@ -677,7 +678,7 @@ type Action =
   | fail_part(Part)
   | repair(Part)
   | repair_one(pick: Size)
-  | limit(Row, Total, together: LowLimit)
+  | limit(Caller, Row, Total, together: LowLimit)
   | tag(Caller, Row, Supply)
   | untag(Caller, Row, Supply)
   | untag_one(Caller, pick: Size)
@@ -698,12 +699,16 @@ fn call(requests: [Text]) -> List<Text> {
   replies.lines().map(line => Text(line))
 }
 
+// Anyone but the tower signs in first.
+fn Caller.reply_to(self, request: Str) -> Text {
+  if self is :tower { return call([request]).join("\n") }
+  replies = call(["SIGNIN {if self is :nikos { token } else { other_token }}", request])
+  expect replies.first() == "OK"
+  replies[1..].join("\n")
+}
+
 fn Caller.ask(self, request: Str) {
-  match self {
-    :tower => expect call([request]) == ["ERR denied"]
-    :nikos => expect call(["SIGNIN {token}", request]) == ["OK", "OK"]
-    :eleni => expect call(["SIGNIN {other_token}", request]) == ["OK", "OK"]
-  }
+  expect @reply_to(request) == if self is :tower { "ERR denied" } else { "OK" }
 }
 
 fn one_of(names: Set<Text>, pick: Size) -> Text? {
@@ -720,7 +725,7 @@ fn untag_in_both(edit plain: Model, caller: Caller, circuit: Str) {
   if caller is not :tower { plain.tagged.swap_remove(circuit) }
 }
 
-fn limit_in_both(edit plain: Model, row: Row, total: Total, together: Int) {
+fn limit_in_both(edit plain: Model, caller: Caller, row: Row, total: Total, together: Int) {
   lamps: Int = match total {
     :low(count) => count
     :all_but_one => row.lamps - 1
@@ -729,12 +734,12 @@ fn limit_in_both(edit plain: Model, row: Row, total: Total, together: Int) {
 
   request = "LIMIT {row.name} {lamps} {together}"
   if total is :whole_row {
-    expect call([request]) == ["ERR range"]
+    expect caller.reply_to(request) == "ERR range"
     return
   }
 
-  expect call([request]) == ["OK"]
-  plain.limits[row.name] = (lamps, together)
+  caller.ask(request)
+  if caller is not :tower { plain.limits[row.name] = (lamps, together) }
 }
 
 fn act_on_both(edit plain: Model, action: Action) {
@@ -755,7 +760,7 @@ fn act_on_both(edit plain: Model, action: Action) {
     :repair_one(pick) => if one_of(plain.failed, pick) is some(part) {
       repair_in_both(edit plain, part)
     }
-    :limit(row, total, together) => limit_in_both(edit plain, row, total, together)
+    :limit(caller, row, total, together) => limit_in_both(edit plain, caller, row, total, together)
     :tag(caller, row, supply) => {
       caller.ask("TAG {row.name} {supply.name}")
       if caller is not :tower { plain.tagged.add("{row.name} {supply.name}") }

@@ -14,6 +14,7 @@ pub type Request =
   | sign_in(token: Text)
   | tag(Circuit)
   | untag(Circuit)
+  | set_limit(RowLimit)
 
 pub type Query = status | rows | circuits | lamps(Row) | repairs(Direction)
 
@@ -21,7 +22,6 @@ pub type Query = status | rows | circuits | lamps(Row) | repairs(Direction)
 pub type Command =
   | select(Direction?)
   | report_visibility(Visibility)
-  | set_limit(RowLimit)
   | fail_part(Fault)
   | repair(Fault)
 
@@ -44,8 +44,7 @@ pub fn parse(line: [u8]) -> Request fails ParseError {
     ["SELECT", "off"] => :command(:select(none))
     ["SELECT", direction] => :command(:select(parse_direction(direction)))
     ["VISIBILITY", meters] => :command(:report_visibility(parse_number(meters)))
-    ["LIMIT", row, total, together] =>
-      :command(:set_limit(parse_limit(parse_row(row), total, together)))
+    ["LIMIT", row, total, together] => :set_limit(parse_limit(parse_row(row), total, together))
     ["FAIL", ..] => :command(:fail_part(parse_part(words[1..])))
     ["REPAIR", ..] => :command(:repair(parse_part(words[1..])))
     ["WATCH"] => :watch

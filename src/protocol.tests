@@ -20,6 +20,6 @@ expect parse("TAG center b") == :tag(Circuit { row: :center, supply: :b })
 expect parse("REPAIR TAG center b") fails :args
 
 expect parse("LIMIT north 30 0")
-  == :command(:set_limit(RowLimit { row: :north, limit: Limit { total: 30, together: 0 } }))
+  == :set_limit(RowLimit { row: :north, limit: Limit { total: 30, together: 0 } })
 
 expect parse("LIMIT north {each("31 0", "32 1", "1 32", "-1 1")}") fails :range

@@ -1,6 +1,7 @@
 // The claims stop short of the text, so these tests check the replies as a panel would read them.
 import ./model { expected_line, longest_run, worst_of }
 import ./protocol { Request }
+import ./sign_in
 import ./usability { RowLimit }
 
 fn field(line: Str, name: Str) -> Text {
@@ -54,7 +55,11 @@ test "they agree with each limit just under, at and over a row's count" (
   seen = picture(airfield, row)
   for total in max(seen.count("x") - 1, 0)..=min(seen.count("x") + 1, row.lamps - 1) {
     for together in max(longest_run(seen) - 1, 0)..=longest_run(seen) + 2 {
-      airfield.set_limit(RowLimit { row, limit: patterns.Limit { total, together } })
+      airfield.set_limit(sign_in.signed_in(), RowLimit {
+        row,
+        limit: patterns.Limit { total, together },
+      })
+
       check_against_a_walk(airfield)
     }
   }
@@ -66,7 +71,10 @@ test "a marginal direction has a lamp that would close it" (
 ) {
   var airfield = Airfield()
   for row in Row.all {
-    airfield.set_limit(RowLimit { row, limit: patterns.Limit { total: 4, together: 2 } })
+    airfield.set_limit(sign_in.signed_in(), RowLimit {
+      row,
+      limit: patterns.Limit { total: 4, together: 2 },
+    })
   }
 
   for lamp in lamps { airfield.fail_part(:lamp(lamp)) }

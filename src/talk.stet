@@ -4,7 +4,7 @@ import net
 import server/config
 import server/listener
 import ./airfield { Airfield, adds_only, clears_only, keeps_steps }
-import ./layout { Circuit, Row }
+import ./layout { Circuit }
 import ./protocol { Command, ParseError, Request }
 import ./reports
 import ./sign_in { Electrician }
@@ -84,7 +84,7 @@ fn Session.next_line(edit self, edit connection: listener.Connection) -> List<u8
 
 fn Session.respond(edit self, request: Request, socket: net.Conn, tokens: config.Tokens) -> Text {
   // A change is confirmed only once the store has accepted it, and other requests change nothing.
-  claim if request is :command(_) | :tag(_) | :untag(_) {
+  claim if request is :command(_) | :tag(_) | :untag(_) | :set_limit(_) {
     if succeeds { state.change returned _ }
   } else {
     state.change never called
@@ -95,8 +95,10 @@ fn Session.respond(edit self, request: Request, socket: net.Conn, tokens: config
     request == :untag(circuit) and (old @electrician) is not none
   }
 
-  // A limit is set only for a caller who has signed in.
-  claim before Airfield.set_limit(_, _) { (old @electrician) is not none }
+  // A limit changes only when an electrician asks for that very one.
+  claim before Airfield.set_limit(_, _, setting) {
+    request == :set_limit(setting) and (old @electrician) is not none
+  }
 
   // A new airfield would have no tags. The exception is for the store, and not for these closures.
   claim never uses Airfield.new except [state.change, state.current]
@@ -114,6 +116,10 @@ fn Session.respond(edit self, request: Request, socket: net.Conn, tokens: config
       electrician = @electrician else fail Denial.denied
       state.change(airfield => airfield.untag(electrician, circuit))
     }
+    :set_limit(setting) => {
+      electrician = @electrician else fail Denial.denied
+      state.change(airfield => airfield.set_limit(electrician, setting))
+    }
   }
 
   "OK"
@@ -130,12 +136,7 @@ spec fn is_effect_of(command: Command, before: Airfield, after: Airfield) -> Boo
     and after.visibility == visibility
     and identical(after.outages, before.outages)
     and keeps_steps(before, after)
-    and every row: Row {
-      after.limits.of(row) == match command {
-        :set_limit(setting) if setting.row == row => setting.limit
-        else => before.limits.of(row)
-      }
-    }
+    and identical(after.limits, before.limits)
 }
 
 fn obey(edit airfield: Airfield, command: Command) {
@@ -157,7 +158,6 @@ fn obey(edit airfield: Airfield, command: Command) {
   match command {
     :select(direction) => airfield.select(direction)
     :report_visibility(visibility) => airfield.report_visibility(visibility)
-    :set_limit(setting) => airfield.set_limit(setting)
     :fail_part(fault) => airfield.fail_part(fault)
     :repair(fault) => airfield.repair(fault)
   }
