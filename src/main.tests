@@ -204,6 +204,41 @@ test "sending the listed repairs back makes the runway usable" {
   })
 }
 
+test "the repairs mend a supply, and leave the tags on, if that's enough" {
+  with_server(() => {
+    command("electrician", ["SIGNIN {token}"])
+    for index, row in Row.all {
+      total = [15, 6, 16, 30, 16, 6, 15][index]
+      command("electrician", ["LIMIT {row.name} {total} 1", "TAG {row.name} a"])
+    }
+
+    command("electrician", ["FAIL SUPPLY b"])
+    expect send("electrician", "REPAIRS 09") == "OK 1\nREPAIR SUPPLY b"
+
+    command("electrician", ["REPAIR SUPPLY b"])
+    expect send("electrician", "STATUS").ends_with("09=marginal 27=marginal dark=104")
+    expect send("electrician", "CIRCUITS").count("tagged=yes") == 7
+  })
+}
+
+test "the repairs take a tag off only while the limit can't bear its dead circuit" {
+  with_server(() => {
+    command("electrician", ["SIGNIN {token}", "TAG north a", "FAIL REGULATOR north b"])
+    expect send("electrician", "REPAIRS 09") == "OK 2\nREPAIR REGULATOR north b\nUNTAG north a"
+
+    command("electrician", ["LIMIT north 16 1"])
+    expect send("electrician", "REPAIRS 09") == "OK 1\nREPAIR REGULATOR north b"
+  })
+}
+
+test "the repairs take a tag off sooner than change a lamp" {
+  with_server(() => {
+    command("electrician", ["SIGNIN {token}", "LIMIT north 17 2", "TAG north a"])
+    command("electrician", ["FAIL LAMP north 8"])
+    expect send("electrician", "REPAIRS 09") == "OK 1\nUNTAG north a"
+  })
+}
+
 // ## Limits
 
 test "a limit needs the sign-in, and a badly formed one gets its own error first" {
@@ -292,6 +327,7 @@ test "a saved total of a whole row counts as one less, and all else that was sav
     expect status("09") == "unusable" and status("27") == "unusable"
     expect send("tower", "CIRCUITS")
       .contains("north a step=0 target=0 supply=ok regulator=ok tagged=yes")
+    expect send("tower", "REPAIRS 09") == "OK 1\nREPAIR REGULATOR north b"
   })
 }
 
