@@ -836,7 +836,9 @@ fn check_replies(plain: Model) {
     jobs = take_listing(edit lines)
     expect not plain.after(jobs).is_closed(runway)
     for skipped in jobs {
-      expect plain.after(jobs.filter(job => job != skipped)).is_closed(runway)
+      later = plain.after(jobs.filter(job => job != skipped))
+      expect later.is_closed(runway)
+      if skipped.starts_with("UNTAG ") { expect later.with_power_mended().is_closed(runway) }
     }
   }
 

@@ -167,6 +167,13 @@ pub fn Model.status(self) -> Text {
     + " dark={rows.sum(row => @picture(row).count("x"))}"
 }
 
+// The airfield once every regulator and supply has been mended.
+pub fn Model.with_power_mended(self) -> Model {
+  var later = copy self
+  later.failed.retain(part => part.starts_with("LAMP "))
+  later
+}
+
 // The airfield once these lines of a reply to REPAIRS have been carried out.
 pub fn Model.after(self, jobs: [Text]) -> Model {
   var later = copy self

@@ -47,6 +47,20 @@ pub fn plan(outages: Set<Outage>, limits: Limits, direction: Direction) -> List<
     }
   }
 
+  // **Tags spared.** If a listed tag stays on, the other jobs aren't enough, even with every
+  // regulator and supply mended as well.
+  claim every job in result {
+    every left: Set<Outage> {
+      if job is :tag(_)
+          and left.has(job)
+          and (every outage in outages {
+            result.has(outage) or outage is :regulator(_) | :supply(_) or left.has(outage)
+          }) {
+        not allows_landing(left, limits, direction)
+      }
+    }
+  }
+
   // No job is listed twice.
   claim every job in result { result.count_of(job) == 1 }
 

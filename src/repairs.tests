@@ -1,4 +1,4 @@
-import ./layout { Circuit, Lamp, Row }
+import ./layout { Circuit, Lamp, Row, Supply }
 import ./patterns { Limit }
 
 fn lamps(row: Row, numbers: [Int]) -> List<Outage> {
@@ -21,8 +21,13 @@ test "a circuit with three things wrong needs all of them, and its tag comes off
     == [:regulator(circuit), :supply(:b), :tag(circuit)]
 }
 
+// These allow one dead circuit in each row.
+fn loose_limits() -> Limits {
+  Limits { by_row: Map.of(Row.all, row => (row, Limit { total: row.lamps - 1, together: 1 })) }
+}
+
 test "a supply can stay off if the limits allow it" {
-  limits = Limits { by_row: Map.of(Row.all, row => (row, Limit { total: row.lamps, together: 1 })) }
+  limits = loose_limits()
   expect plan(Set.of([:supply(:a)]), limits, :eastbound) == []
   expect plan(Set.of([:supply(:a), :supply(:b)]), limits, :eastbound) == [:supply(:b)]
 }
@@ -43,5 +48,31 @@ test "no other choice changes fewer lamps, for any failures among seven" {
 
     failed = lamps(:threshold09, [1, 2, 3, 4, 5, 6, 7].filter(number => pattern(mask)[number - 1]))
     expect plan(Set.of(failed), limits, :eastbound).size == failed.size - most_left
+  }
+}
+
+test "no tag is listed where mending would do, for any faults and tags on one row's circuits" {
+  var limits = loose_limits()
+  limits.by_row[:threshold09] = Limit { total: each(5, 6, 7, 11), together: each(1, 3, 12) }
+
+  var possible = lamps(:threshold09, [1, 2, 3])
+  for supply in Supply.all {
+    circuit = Circuit { row: :threshold09, supply }
+    possible.extend([:regulator(circuit), :supply(supply), :tag(circuit)])
+  }
+
+  for mask in 0..1 << possible.size {
+    var outages = List<Outage>()
+    for at, outage in possible {
+      if (mask >> at) & 1 == 1 { outages.push(outage) }
+    }
+
+    jobs = plan(Set.of(outages), limits, :eastbound)
+    left = outages.filter(outage => outage is :lamp(_) | :tag(_) and not jobs.has(outage))
+    for job in jobs {
+      if job is :tag(_) {
+        expect not usability.is_usable(Set.of(left + [job]), limits, :eastbound)
+      }
+    }
   }
 }
