@@ -4,7 +4,7 @@
 - **Which lamps are neighbors?** Those that follow one another along one row, whichever circuits feed them. Lamps in different rows aren't, even at the runway's four corners. `threshold09 12` and `north 1` stand 2 m apart, closer than any two in a row, and with both failed the runway is still usable. The alternative is to count each corner's edge lamp toward the threshold's limit on neighbors.
 - **What does a limit cover?** Each row has its own two limits, so the runway's two edges are counted apart. There's no limit on the airfield as a whole.
 - **Is there ever a second electrician?** The spec has one, so a circuit has one tag, and any of the tokens can take it off. If two people tag the same circuit, the first `UNTAG` lets it go live under the other. The alternative is a tag for each token.
-- **Should the repairs spare a tag?** They don't: they change the fewest lamps, and then take tags off in preference to mending a regulator or supply. With limits that allow one dead circuit in each row, every `a` circuit tagged and supply `b` failed, the list is six `UNTAG`s, where `REPAIR SUPPLY b` would do. The alternative is to list a tag only when nothing else would do.
+- **Should a tag decide which lamps are changed?** It doesn't. The lamps are chosen first, as if every circuit worked, and of two neighbors the higher number is changed. With `LIMIT north 16 1`, `north a` tagged and lamps 8 and 9 failed, the list is `REPAIR LAMP north 9` and `UNTAG north a`, though changing lamp 8 would do alone. The alternative is to pick, among the ways that change the fewest lamps, one that takes off the fewest tags.
 - **Should a warning cover regulators and supplies?** It covers only lamps. Under the first limits, one failed regulator or supply, or one tag, takes a direction straight from `usable` to `unusable`. A warning of that would always be on.
 - **Should the lights obey while nothing can be saved?** They don't. Commands get `ERR down`, or no reply if the disk hangs, and ramps wait. So a tag can't kill a circuit, the tower can't switch the lights, and watchers aren't told of the trouble. The alternative is to obey unsaved changes, which a restart would undo.
 - **Who gets a place on a full server?** Whoever came first. A caller that has sent a line keeps its place however long it's quiet, so enough of them keep out the tower and the electrician: 448, with 1,024 file descriptors. The alternative is to drop quiet callers, which could include the tower's own panel.
@@ -18,6 +18,7 @@
 6. I'm warned while the runway is still usable, once one more failed lamp could close it.
 7. A direction is never called usable or marginal while a row that it needs is wholly dark, whatever limits were set or saved.
 8. Nothing that a caller can send without signing in changes a limit.
+9. The repairs never have me take off a tag where mending regulators and supplies would do instead.
 
 ## Other rules
 - A new airfield has its lights off, and takes the visibility as 0 until the first report. A report never expires.
@@ -26,7 +27,7 @@
 - A command that's already in effect, such as failing a failed lamp, is answered `OK`.
 - `state` is `ramping` while any circuit is off its target, even if it's only dimming. `unusable` comes before `ramping`.
 - `dark` in the status line counts the whole airfield, with both approaches.
-- The repairs change as few lamps as possible, even if that means more work on regulators, supplies or tags. They reach the limits and no further, so the direction may be left marginal. Tags are listed last.
+- The repairs change as few lamps as possible, even if that means more work on regulators, supplies or tags. After that they spare tags, even if that means mending more regulators and supplies. They reach the limits and no further, so the direction may be left marginal. Tags are listed last.
 - After a restart, each circuit carries on from its saved step.
 - A watcher that falls behind skips to the latest status. A caller whose connection stays full of unread lines for a minute is dropped. An event never comes in the middle of a listing.
 - A quiet connection is kept open, but a line that has begun has to end within 30 seconds. When the server is full, one that has never sent a line may lose its place to a new caller.

@@ -90,6 +90,7 @@ The errors are `args` (the wrong words), `range` (a bad number), `missing` (no s
 **The repairs**
 - Doing the listed repairs brings the direction within its limits, and skipping any one of them doesn't.
 - No other way to do that changes fewer lamps. No job is listed twice, and tags come last.
+- An `UNTAG` is listed only if the direction would stay unusable with that tag left on, every other listed job done, and every regulator and supply mended as well.
 
 ### Where the proofs stop
 

@@ -76,16 +76,22 @@ pub fn plan(outages: Set<Outage>, limits: Limits, direction: Direction) -> List<
     invariant allows_landing(tolerated, limits, direction)
     invariant every job in jobs { in_order[..at].has(job) and not tolerated.has(job) }
     invariant every job in jobs { jobs.count_of(job) == 1 }
-    invariant every i in 1..jobs.size {
-      if jobs[i - 1] is :tag(_) { jobs[i] is :tag(_) }
-    }
-
     invariant every job in jobs { is_forced(job, tolerated, limits, direction) }
     invariant every kept in tolerated { in_order[..at].has(kept) }
     invariant every seen in in_order[..at] { tolerated.has(seen) or jobs.has(seen) }
     invariant every job in jobs {
       every left: Set<Outage> {
         if left.has(job) and left.has_all(tolerated) { not allows_landing(left, limits, direction) }
+      }
+    }
+
+    invariant every job in jobs {
+      every left: Set<Outage> {
+        if job is :tag(_)
+            and left.has(job)
+            and (every kept in tolerated { kept is :regulator(_) | :supply(_) or left.has(kept) }) {
+          not allows_landing(left, limits, direction)
+        }
       }
     }
 
@@ -110,12 +116,23 @@ pub fn plan(outages: Set<Outage>, limits: Limits, direction: Direction) -> List<
     }
   }
 
+  // Tags are listed last, so that the list never has a circuit live before its work is done.
+  jobs.sort_by(job => job is :tag(_))
+
   prove every outage in outages { in_order.has(outage) }
   prove every outage in outages { tolerated.has(outage) or jobs.has(outage) }
   prove every kept in tolerated { outages.has(kept) and not jobs.has(kept) }
   prove every left: Set<Outage> {
     if (every outage in outages { jobs.has(outage) or left.has(outage) }) {
       left.has_all(tolerated)
+    }
+  }
+
+  prove every left: Set<Outage> {
+    if (every outage in outages {
+      jobs.has(outage) or outage is :regulator(_) | :supply(_) or left.has(outage)
+    }) {
+      every kept in tolerated { kept is :regulator(_) | :supply(_) or left.has(kept) }
     }
   }
 
@@ -139,13 +156,13 @@ pub fn plan(outages: Set<Outage>, limits: Limits, direction: Direction) -> List<
 }
 
 // Lamps come first, in their order on the ground, which leaves the fewest of them to be changed out
-// on the runway. Tags come last, so that the list never has a circuit live before its work is done.
+// on the runway. Tags come next, so that they're judged with every regulator and supply mended.
 fn rank(outage: Outage) -> (Int, Int, Int) {
   match outage {
     :lamp(lamp) => (0, Int(lamp.row), lamp.number)
-    :regulator(circuit) => (1, Int(circuit.row), Int(circuit.supply))
-    :supply(supply) => (2, 0, Int(supply))
-    :tag(circuit) => (3, Int(circuit.row), Int(circuit.supply))
+    :tag(circuit) => (1, Int(circuit.row), Int(circuit.supply))
+    :regulator(circuit) => (2, Int(circuit.row), Int(circuit.supply))
+    :supply(supply) => (3, 0, Int(supply))
   }
 }
 
@@ -155,8 +172,8 @@ fn rank(outage: Outage) -> (Int, Int, Int) {
 spec fn comes_before(first: Outage, second: Outage) -> Bool {
   match second {
     :lamp(next) => first is :lamp(lamp) and (lamp.row != next.row or lamp.number < next.number)
-    :regulator(_) | :supply(_) => first != second and first is not :tag(_)
-    :tag(_) => first != second
+    :tag(_) => first != second and first is :lamp(_) | :tag(_)
+    :regulator(_) | :supply(_) => first != second
   }
 }
 

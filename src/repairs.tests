@@ -76,3 +76,9 @@ test "no tag is listed where mending would do, for any faults and tags on one ro
     }
   }
 }
+
+test "the lamps are chosen before the tags, even where changing another lamp would spare one" {
+  tag = Outage.tag(Circuit { row: :north, supply: :a })
+  expect plan(Set.of(lamps(:north, [8, 9]) + [tag]), loose_limits(), :eastbound)
+    == lamps(:north, [9]) + [tag]
+}
