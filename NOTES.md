@@ -1,13 +1,7 @@
 # Notes
 
 ## Open questions about the spec
-- **Which lamps are neighbors?** Those that follow one another along one row, whichever circuits feed them. Lamps in different rows aren't, even at the runway's four corners. `threshold09 12` and `north 1` stand 2 m apart, closer than any two in a row, and with both failed the runway is still usable. The alternative is to count each corner's edge lamp toward the threshold's limit on neighbors.
-- **What does a limit cover?** Each row has its own two limits, so the runway's two edges are counted apart. There's no limit on the airfield as a whole.
-- **Is there ever a second electrician?** The spec has one, so a circuit has one tag, and any of the tokens can take it off. If two people tag the same circuit, the first `UNTAG` lets it go live under the other. The alternative is a tag for each token.
 - **Should a tag decide which lamps are changed?** It doesn't. The lamps are chosen first, as if every circuit worked, and of two neighbors the higher number is changed. With `LIMIT north 16 1`, `north a` tagged and lamps 8 and 9 failed, the list is `REPAIR LAMP north 9` and `UNTAG north a`, though changing lamp 8 would do alone. The alternative is to pick, among the ways that change the fewest lamps, one that takes off the fewest tags.
-- **Should a warning cover regulators and supplies?** It covers only lamps. Under the first limits, one failed regulator or supply, or one tag, takes a direction straight from `usable` to `unusable`. A warning of that would always be on.
-- **Should the lights obey while nothing can be saved?** They don't. Commands get `ERR down`, or no reply if the disk hangs, and ramps wait. So a tag can't kill a circuit, the tower can't switch the lights, and watchers aren't told of the trouble. The alternative is to obey unsaved changes, which a restart would undo.
-- **Who gets a place on a full server?** Whoever came first. A caller that has sent a line keeps its place however long it's quiet, so enough of them keep out the tower and the electrician: 448, with 1,024 file descriptors. The alternative is to drop quiet callers, which could include the tower's own panel.
 
 ## What must always hold
 1. The approach lights for opposite directions are never on together, not even while one set fades.

@@ -67,6 +67,14 @@ In the status line, `state` is for the tower, and is about the selected directio
 
 The errors are `args` (the wrong words), `range` (a bad number), `missing` (no such row, lamp, circuit or direction) and `denied` (not signed in). A badly formed line gets its own error before `denied`. Those leave the connection open, and these close it: `unknown` (no such command), `token` (a wrong one), `long` (a line over 1,024 bytes), `full` (too many callers) and `down`. After `down` or no reply, a change may or may not have been saved, and it's safe to send it again. But an `UNTAG` that's sent again also takes off a tag that someone has hung in the meantime.
 
+## Before you rely on it
+
+- **Each row is judged alone,** by its own limits, and there's no limit on the airfield as a whole. Neighbors are the lamps that follow one another on the ground along one row. An edge lamp and a threshold lamp give a pilot different signals, so they aren't neighbors, even at a corner. `threshold09 12` and `north 1` stand 2 m apart, and the runway stays open with both failed.
+- **There is one electrician.** Several tokens are all that one person's, and any of them takes off any tag. So never give a token to a second person who works on the circuits: one's `UNTAG` would let a circuit go live under the other.
+- **`marginal` warns of lamps only,** and not of a regulator, a supply or a tag. Under the first limits, any one of those takes a direction straight from `usable` to `unusable`.
+- **A circuit isn't safe to work on until its `TAG` has been answered `OK`.** While nothing can be saved, the lights obey nothing: a tag can't kill a circuit, the tower can't switch the lights, and ramps wait. Changes get `ERR down`, or no reply if the disk hangs, and watchers aren't told of the trouble.
+- **Places on a full server go to whoever came first.** A caller that has sent a line keeps its place however long it's quiet, so enough quiet callers can keep out the tower and the electrician: 448, with 1,024 file descriptors. That's one more reason for a trusted network.
+
 ## What's proved
 
 **The circuits**

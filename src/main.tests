@@ -498,7 +498,7 @@ test "a tag kills a circuit at once, and only the electrician can take it off" {
   })
 }
 
-test "one electrician can take off another's tag, and the other tags stay on" {
+test "one token can take off another's tag, and the other tags stay on" {
   with_server(() => {
     command("nikos", ["SIGNIN {token}", "SELECT 09", "TAG north a", "TAG north b"])
     command("eleni", ["SIGNIN {other_token}", "UNTAG north a"])

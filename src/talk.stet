@@ -90,12 +90,12 @@ fn Session.respond(edit self, request: Request, socket: net.Conn, tokens: config
     state.change never called
   }
 
-  // A tag comes off only when an electrician asks for that very one.
+  // A tag comes off only when the electrician asks for that very one.
   claim before Airfield.untag(_, _, circuit) {
     request == :untag(circuit) and (old @electrician) is not none
   }
 
-  // A limit changes only when an electrician asks for that very one.
+  // A limit changes only when the electrician asks for that very one.
   claim before Airfield.set_limit(_, _, setting) {
     request == :set_limit(setting) and (old @electrician) is not none
   }
