@@ -111,5 +111,6 @@ The proofs are about the state and the judgments, from a request that has been p
 - **The protocol:** reading commands, handing each to the store, the wording of replies, the status line's `dark` total, and the half-second beat. Drawn runs of commands and restarts are checked against a plain model in src/model.tests, which shares no code with the server.
 - **Signing in:** reading the tokens, that a right one is accepted, and that one token can take off another's tag.
 - **Restarts:** a confirmed tag, untag, limit, failure or repair survives crashes, power failures and disk faults.
+- **Older data:** what an earlier version saved still opens, and a saved total of a whole row counts as one less. test/old_data has such data.
 - **Events:** a watcher hears of each change of status, even while its own commands wait for the disk. One that stops reading holds nobody up, and no event splits a listing.
 - **Connections:** callers acting at once, the limits on a line's length and time, and shutdown. The scripts in test/ run the built server with 200 watchers, and until it's full.
