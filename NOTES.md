@@ -1,22 +1,28 @@
 # Notes
 
 ## Open questions about the spec
-- **Should a tag decide which lamps are changed?** It doesn't. The lamps are chosen first, as if every circuit worked, and of two neighbors the higher number is changed. With `LIMIT north 16 1`, `north a` tagged and lamps 8 and 9 failed, the list is `REPAIR LAMP north 9` and `UNTAG north a`, though changing lamp 8 would do alone. The alternative is to pick, among the ways that change the fewest lamps, one that takes off the fewest tags.
+None.
 
 ## What must always hold
 1. The approach lights for opposite directions are never on together, not even while one set fades.
 2. A circuit that's tagged stays dead until the electrician takes the tag off, whatever the tower does, and through a restart.
-3. The runway is called usable exactly when its dark lamps are within my limits. Neighbors go by position on the ground along each row, and each dark lamp counts once.
+3. The runway is called usable exactly when its dark lamps are within the limits of mine that apply at the reported visibility. Neighbors go by position on the ground along each row, and each dark lamp counts once.
 4. If I do the repairs that are listed, the runway is usable again, and none of them was needless.
 5. Worse visibility never gets dimmer lights, and a circuit ramps one step at a time.
 6. I'm warned while the runway is still usable, once one more failed lamp could close it.
 7. A direction is never called usable or marginal while a row that it needs is wholly dark, whatever limits were set or saved.
-8. Nothing that a caller can send without signing in changes a limit.
+8. Nothing that a caller can send without signing in changes a limit. A report of the visibility only chooses among my limits.
 9. The repairs never have me take off a tag where mending regulators and supplies would do instead.
+10. Better visibility never closes a direction, whatever limits were set or removed.
+11. A direction is unusable exactly when its least visibility is `none`, or the reported visibility is below it.
+12. Rules 4, 6, 7 and 9 hold at every visibility.
+13. Every row has a limit from 0, and at most five in all. Neither `total` nor `together` is ever smaller at a better visibility than at a worse one.
 
 ## Other rules
 - A new airfield has its lights off, and takes the visibility as 0 until the first report. A report never expires.
-- A total that an earlier version saved, and that equals the row's number of lamps, counts as one less everywhere, and `ROWS` shows it so.
+- A total that an earlier version saved, and that equals the row's number of lamps, counts as one less everywhere, and `ROWS` and `LIMITS` show it so.
+- A first limit counts like one that I set, for `ERR order` and `ERR many`.
+- A line with several things wrong gets `ERR args` if its words don't fit the command, and otherwise the error for its first bad word.
 - A tag, or a failed regulator or supply, cuts a live circuit at once, even if that closes the runway. When it's cleared, the circuit ramps up from 0.
 - A command that's already in effect, such as failing a failed lamp, is answered `OK`.
 - `state` is `ramping` while any circuit is off its target, even if it's only dimming. `unusable` comes before `ramping`.
