@@ -72,6 +72,7 @@ The errors are `args` (the wrong words), `range` (a bad number), `missing` (no s
 - **Each row is judged alone,** by its own limits, and there's no limit on the airfield as a whole. Neighbors are the lamps that follow one another on the ground along one row. An edge lamp and a threshold lamp give a pilot different signals, so they aren't neighbors, even at a corner. `threshold09 12` and `north 1` stand 2 m apart, and the runway stays open with both failed.
 - **There is one electrician.** Several tokens are all that one person's, and any of them takes off any tag. So never give a token to a second person who works on the circuits: one's `UNTAG` would let a circuit go live under the other.
 - **`marginal` warns of lamps only,** and not of a regulator, a supply or a tag. Under the first limits, any one of those takes a direction straight from `usable` to `unusable`.
+- **Changing a different lamp can sometimes spare another job, even an `UNTAG`.** A tag doesn't decide which lamps are changed: they're chosen first, as if every circuit worked. With `LIMIT north 16 1`, `north a` tagged and lamps 8 and 9 failed, the list is `REPAIR LAMP north 9` and `UNTAG north a`, though changing lamp 8 would do alone.
 - **A circuit isn't safe to work on until its `TAG` has been answered `OK`.** While nothing can be saved, the lights obey nothing: a tag can't kill a circuit, the tower can't switch the lights, and ramps wait. Changes get `ERR down`, or no reply if the disk hangs, and watchers aren't told of the trouble.
 - **Places on a full server go to whoever came first.** A caller that has sent a line keeps its place however long it's quiet, so enough quiet callers can keep out the tower and the electrician: 448, with 1,024 file descriptors. That's one more reason for a trusted network.
 
