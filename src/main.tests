@@ -314,13 +314,17 @@ const old_start: [u8] = embed "../test/old_data/state.0"
 const old_log: [u8] = embed "../test/old_data/state.1"
 const old_end: [u8] = embed "../test/old_data/state.end"
 
-fn with_old_data(scenario: fn()) {
-  files = [("data/state.0", old_start), ("data/state.1", old_log), ("data/state.end", old_end)]
-  scenarios.run(main, settings: ["--listen", "127.0.0.1:8090"], files: files, scenario)
+fn with_data(first: [u8], log: [u8], end: [u8], scenario: fn()) {
+  scenarios.run(
+    main,
+    settings: ["--listen", "127.0.0.1:8090", "ELECTRICIAN_TOKENS=nikos:{token}"],
+    files: [("data/state.0", first), ("data/state.1", log), ("data/state.end", end)],
+    scenario,
+  )
 }
 
 test "a saved total of a whole row counts as one less, and all else that was saved is kept" {
-  with_old_data(() => {
+  with_data(old_start, old_log, old_end, () => {
     rows = send("tower", "ROWS").lines().map(line => Text(line))
     expect rows.has("north unusable dark=31/30 together=31/31")
     expect rows.has("south usable dark=0/9 together=0/3")
@@ -328,6 +332,21 @@ test "a saved total of a whole row counts as one less, and all else that was sav
     expect send("tower", "CIRCUITS")
       .contains("north a step=0 target=0 supply=ok regulator=ok tagged=yes")
     expect send("tower", "REPAIRS 09") == "OK 1\nREPAIR REGULATOR north b"
+  })
+}
+
+// The last version with one limit to a row saved these after LIMIT south 9 3, TAG north a and
+// VISIBILITY 6000. Its log has been cut off in the same way.
+const single_limit_start: [u8] = embed "../test/single_limit_data/state.0"
+const single_limit_log: [u8] = embed "../test/single_limit_data/state.1"
+const single_limit_end: [u8] = embed "../test/single_limit_data/state.end"
+
+test "data that has one limit to a row still opens" {
+  with_data(single_limit_start, single_limit_log, single_limit_end, () => {
+    expect status("visibility") == "6000"
+    expect send("tower", "ROWS").lines().has("south usable dark=0/9 together=0/3")
+    expect send("tower", "CIRCUITS")
+      .contains("north a step=0 target=0 supply=ok regulator=ok tagged=yes")
   })
 }
 
