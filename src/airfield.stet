@@ -6,14 +6,15 @@ import server/store
 import ./brightness { Step, Visibility }
 import ./layout { Circuit, Direction, Lamp, Row, far_approach }
 import ./outages { Fault, Outage, can_energize, cuts }
+import ./schedule { RowLimit, Schedule }
 import ./sign_in { Electrician }
-import ./usability { Limits, RowLimit }
+import ./usability { Limits }
 
 pub type Airfield {
   pub readonly direction: Direction? = none,  // With none, the lights are switched off.
   pub readonly visibility: Visibility = 0,    // Assume the worst until the first report.
   pub readonly outages: Set<Outage> = Set(),
-  pub readonly limits: Limits = Limits {},
+  pub readonly limits: Schedule = Schedule(),
   steps: Map<Circuit, Step> = Map(),  // A circuit that isn't here is at 0.
 }
   // **The interlock.** The approach lights for opposite directions are never on together.
@@ -47,14 +48,23 @@ pub fn Airfield.report_visibility(edit self, visibility: Visibility) { @visibili
 // ## The electrician's limits
 
 pub fn Airfield.set_limit(edit self, _by: Electrician, setting: RowLimit) {
-  claim every row: Row {
-    @limits.of(row) == if row == setting.row { setting.limit } else { (old @limits).of(row) }
-  }
+  claim fails == ((old @limits).refusal(setting) is not none)
+  claim if fails { identical(@limits, old @limits) }
+  claim if succeeds { schedule.sets_only(old @limits, @limits, setting) }
 
   // Nothing else changes.
   claim identical(self, Airfield { ..old self, limits: @limits })
 
-  @limits.by_row[setting.row] = setting.limit
+  @limits.set(setting)
+}
+
+// The limits that apply at the reported visibility.
+pub fn Airfield.current_limits(self) -> Limits {
+  claim every setting: RowLimit {
+    if @limits.applies(setting, @visibility) { result.of(setting.row) == setting.limit }
+  }
+
+  @limits.at(@visibility)
 }
 
 // ## Outages
@@ -255,14 +265,14 @@ pub fn Airfield.verdict(self) -> Verdict {
   claim if @direction is none { result is :off | :ramping }
 
   claim if @direction is some(direction) {
-    (result is :unusable) == not usability.allows_landing(@outages, @limits, direction)
+    (result is :unusable) == not usability.allows_landing(@outages, @current_limits(), direction)
   }
 
   // No plane is cleared until every circuit that the judgment counted on is at full strength for
   // the visibility, and the far approach is off. Nor is one kept waiting after that.
   claim if @direction is some(direction) {
     (result is :usable)
-      == (usability.allows_landing(@outages, @limits, direction) and @is_settled())
+      == (usability.allows_landing(@outages, @current_limits(), direction) and @is_settled())
   }
 
   // Whatever limits were set or saved, a pilot who's cleared has some light in each row.
@@ -271,11 +281,12 @@ pub fn Airfield.verdict(self) -> Verdict {
       @shows_light(row)
     }
   } by {
-    usability.needed_row_has_a_lamp(@outages, @limits, direction, row)
+    usability.needed_row_has_a_lamp(@outages, @current_limits(), direction, row)
     settled_row_shows_light(self, direction, row)
   }
 
-  if @direction is some(direction) and not usability.is_usable(@outages, @limits, direction) {
+  if @direction is some(direction)
+      and not usability.is_usable(@outages, @current_limits(), direction) {
     return :unusable
   }
 

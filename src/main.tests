@@ -350,6 +350,60 @@ test "data that has one limit to a row still opens" {
   })
 }
 
+// ## Limits for better weather
+
+test "a dead circuit is allowed from its limit's start, and closes the runway a meter below it" {
+  with_server(() => {
+    command("electrician", ["SIGNIN {token}", "LIMIT center 30 1 FROM 3000"])
+    command("tower", ["VISIBILITY 3000", "SELECT 09", "FAIL REGULATOR center a"])
+    wait(3s)
+    expect send("tower", "STATUS")
+      == "OK runway=09 state=usable visibility=3000 brightness=2 09=marginal 27=marginal dark=30"
+    expect send("tower", "REPAIRS 09") == "OK 0"
+
+    expect send("tower", "VISIBILITY 2999\nSTATUS")
+      == "OK\n"
+        + "OK runway=09 state=unusable visibility=2999 brightness=3 09=unusable 27=unusable dark=30"
+    expect send("tower", "REPAIRS 09") == "OK 1\nREPAIR REGULATOR center a"
+  })
+}
+
+test "a limit is refused if better weather would be judged more strictly" {
+  with_server(() => {
+    command("electrician", ["SIGNIN {token}", "LIMIT north 16 2 FROM 3000"])
+    for limit in ["15 3 FROM 5000", "20 1 FROM 5000", "17 1", "3 2 FROM 3000"] {
+      expect send("electrician", "LIMIT north {limit}") == "ERR order"
+    }
+
+    command("electrician", ["LIMIT north 8 1 FROM 3000", "LIMIT north 8 1 FROM 0"])
+  })
+}
+
+test "a row may have five limits, and `order` comes before `many`" {
+  with_server(() => {
+    command("electrician", ["SIGNIN {token}"])
+    for from in [550, 800, 1_500, 9_999] { command("electrician", ["LIMIT north 5 1 FROM {from}"]) }
+
+    expect send("electrician", "LIMIT north 5 1 FROM 3000") == "ERR many"
+    expect send("electrician", "LIMIT north 6 1 FROM 3000") == "ERR order"
+    command("electrician", ["LIMIT north 6 1 FROM 9999", "LIMIT north 4 1"])
+  })
+}
+
+test "of two limits that are sent at once and can't both stand, just one is accepted" {
+  (rival, refusal) = each(("5 1 FROM 900", "ERR order"), ("9 1 FROM 900", "ERR many"))
+  with_server(() => {
+    for panel in ["panel-0", "panel-1"] { command(panel, ["SIGNIN {token}"]) }
+    for from in 1..=3 { command("panel-0", ["LIMIT north 4 1 FROM {from}"]) }
+
+    replies = simulate(only: [], () => {
+      tasks.map_index(2, i => send("panel-{i}", "LIMIT north {["9 1 FROM 800", rival][i]}"))
+    })
+
+    expect replies.sorted() == [refusal, "OK"]
+  })
+}
+
 // ## Warnings
 
 test "a direction is marginal before it closes, even with the lights off" {

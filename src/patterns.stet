@@ -5,6 +5,11 @@ must not panic
 // How many of a row's lamps may be dark in all, and how many of those may be next to each other.
 pub data Limit { total: Size, together: Size }
 
+// Whether this limit allows all that the other does.
+pub fn Limit.covers(self, other: Limit) -> Bool {
+  @total >= other.total and @together >= other.together
+}
+
 pub fn dark_count(pattern: [Bool]) -> Int {
   claim result == pattern.count_of(true)
 

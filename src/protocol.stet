@@ -5,7 +5,7 @@ import ./brightness { Visibility }
 import ./layout { Circuit, Direction, Lamp, Row, Supply }
 import ./outages { Fault }
 import ./patterns { Limit }
-import ./usability { RowLimit }
+import ./schedule { RowLimit, Start }
 
 pub type Request =
   | query(Query)
@@ -45,6 +45,10 @@ pub fn parse(line: [u8]) -> Request fails ParseError {
     ["SELECT", direction] => :command(:select(parse_direction(direction)))
     ["VISIBILITY", meters] => :command(:report_visibility(parse_number(meters)))
     ["LIMIT", row, total, together] => :set_limit(parse_limit(parse_row(row), total, together))
+    ["LIMIT", row, total, together, "FROM", meters] => {
+      setting = parse_limit(parse_row(row), total, together)
+      :set_limit(RowLimit { ..setting, from: parse_start(meters) })
+    }
     ["FAIL", ..] => :command(:fail_part(parse_part(words[1..])))
     ["REPAIR", ..] => :command(:repair(parse_part(words[1..])))
     ["WATCH"] => :watch
@@ -89,6 +93,8 @@ fn parse_limit(row: Row, total: Str, together: Str) -> RowLimit {
 
   RowLimit { row, limit }
 }
+
+fn parse_start(word: Str) -> Start { Start.of(parse_number(word)) else fail ParseError.range }
 
 fn parse_count(word: Str, most: Size) -> Size {
   count = parse_number(word)

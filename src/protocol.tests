@@ -23,3 +23,13 @@ expect parse("LIMIT north 30 0")
   == :set_limit(RowLimit { row: :north, limit: Limit { total: 30, together: 0 } })
 
 expect parse("LIMIT north {each("31 0", "32 1", "1 32", "-1 1")}") fails :range
+
+expect parse("LIMIT north 5 1 FROM 0") == parse("LIMIT north 5 1")
+
+expect parse("LIMIT north 5 1 FROM 9999")
+  == :set_limit(RowLimit { row: :north, limit: Limit { total: 5, together: 1 }, from: 9_999 })
+
+expect parse("LIMIT north 5 1 FROM {each("10000", "-1", "fog")}") fails :range
+expect parse("LIMIT north {each("31 1", "1 32")} FROM 800") fails :range
+expect parse("LIMIT north 5 1 {each("AT 800", "800", "FROM", "FROM 800 900")}") fails :args
+expect parse("LIMIT nowhere 5 1 FROM fog") fails :missing

@@ -5,16 +5,19 @@ import ./outages { Outage }
 import ./patterns
 import ./protocol { Query }
 import ./repairs
-import ./usability
+import ./usability { Limits }
 
 pub fn answer(airfield: Airfield, query: Query) -> Text {
   match query {
     :status => "OK {status(airfield)}"
-    :rows => listing(Row.all.map(row => row_line(airfield, row)))
+    :rows => {
+      limits = airfield.current_limits()
+      listing(Row.all.map(row => row_line(airfield, limits, row)))
+    }
     :circuits => listing(layout.all_circuits().map(circuit => circuit_line(airfield, circuit)))
     :lamps(row) => listing(row.all_lamps().map(lamp => lamp_line(airfield, lamp)))
     :repairs(direction) =>
-      listing(repairs.plan(airfield.outages, airfield.limits, direction).map(job_line))
+      listing(repairs.plan(airfield.outages, airfield.current_limits(), direction).map(job_line))
   }
 }
 
@@ -22,8 +25,9 @@ fn listing(lines: [Text]) -> Text { "OK {lines.size}" + lines.map(line => "\n{li
 
 pub fn status(airfield: Airfield) -> Text {
   runway = airfield.direction?.label else "off"
+  limits = airfield.current_limits()
   conditions = Direction.all.map(direction => {
-    "{direction.label}={usability.condition(airfield.outages, airfield.limits, direction).name}"
+    "{direction.label}={usability.condition(airfield.outages, limits, direction).name}"
   })
 
   dark = Row.all.sum(row => patterns.dark_count(usability.pattern_of(airfield.outages, row)))
@@ -31,16 +35,16 @@ pub fn status(airfield: Airfield) -> Text {
   "runway={runway} state={airfield.verdict().name} {weather} {conditions.join(" ")} dark={dark}"
 }
 
-fn row_line(airfield: Airfield, row: Row) -> Text {
+fn row_line(airfield: Airfield, limits: Limits, row: Row) -> Text {
   pattern = usability.pattern_of(airfield.outages, row)
-  limit = airfield.limits.of(row)
-  condition = usability.row_condition(airfield.outages, airfield.limits, row)
+  limit = limits.of(row)
+  condition = usability.row_condition(airfield.outages, limits, row)
   dark = "dark={patterns.dark_count(pattern)}/{limit.total}"
   together = "together={patterns.longest_gap(pattern)}/{limit.together}"
   line = "{row.name} {condition.name} {dark} {together}"
   if condition is not :marginal { return line }
 
-  critical = usability.critical_lamps(airfield.outages, airfield.limits, row)
+  critical = usability.critical_lamps(airfield.outages, limits, row)
   "{line} critical={critical.map(lamp => "{lamp.number}").join(",")}"
 }
 

@@ -1,8 +1,8 @@
 // The claims stop short of the text, so these tests check the replies as a panel would read them.
 import ./model { expected_line, longest_run, worst_of }
 import ./protocol { Request }
+import ./schedule { RowLimit }
 import ./sign_in
-import ./usability { RowLimit }
 
 fn field(line: Str, name: Str) -> Text {
   line.words().filter_map(word => word.strip_prefix("{name}=")).join("")
@@ -27,7 +27,7 @@ fn picture(airfield: Airfield, row: Row) -> Text {
 
 fn check_against_a_walk(airfield: Airfield) {
   rows = Row.all.map(row => {
-    limit = airfield.limits.of(row)
+    limit = airfield.current_limits().of(row)
     expected_line(row.name, picture(airfield, row), limit.total, limit.together)
   })
 
@@ -83,7 +83,7 @@ test "a marginal direction has a lamp that would close it" (
   expect Row.all.flat_map(row => row.all_lamps()).any(lamp => {
     var later = copy airfield
     later.fail_part(:lamp(lamp))
-    not usability.is_usable(later.outages, later.limits, direction)
+    not usability.is_usable(later.outages, later.current_limits(), direction)
   })
 }
 

@@ -18,8 +18,8 @@ pub const database = saved_state.Database<State>.new()
 
 pub fn current() -> Airfield { database.state().airfield }
 
-// Returns once the change is on disk.
-pub fn change(apply: pure fn(edit Airfield) uses nothing) {
+// Returns once the change is on disk. If `apply` fails, nothing is saved.
+pub fn change<E: Copy + Owned>(apply: pure fn(edit Airfield) fails E uses nothing) {
   claim if succeeds { saved_state.Database.change returned _ }
 
   database.change(rules.no_caller(), (state, tx) => {

@@ -7,6 +7,7 @@ import ./airfield { Airfield, adds_only, clears_only, keeps_steps }
 import ./layout { Circuit }
 import ./protocol { Command, ParseError, Request }
 import ./reports
+import ./schedule { Refusal }
 import ./sign_in { Electrician }
 import ./state
 
@@ -40,6 +41,7 @@ pub fn handle_connection(edit connection: listener.Connection, tokens: config.To
         ParseError(reason) => "ERR {reason.name}"
         Denial(:denied) => "ERR denied"
         Denial(:token) => return connection.send("ERR token\n")
+        Refusal(reason) => "ERR {reason.name}"
         error.Error(failure) => {
           Log.line("can't save a change: {failure}")
           return connection.send("ERR down\n")

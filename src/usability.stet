@@ -5,11 +5,8 @@ import ./layout { Direction, Lamp, Row, Supply, far_approach }
 import ./outages { Outage, is_dark }
 import ./patterns { Limit }
 
-// The limits that the user has set.
+// A limit for each row. The claims here hold for any of these, and so at every visibility.
 pub data Limits { by_row: Map<Row, Limit> = Map() }
-
-// A limit that may be set. It can't excuse the whole row.
-pub data RowLimit { row: Row, limit: Limit } where limit.total < row.lamps
 
 // Until it's set, 85% of a row has to work, with no two dark lamps next to each other. Older data
 // may have a total of the whole row, which counts as one less.
