@@ -49,6 +49,13 @@ fn steps_in(listing: Str, row: Str) -> Text {
 
 fn steps(row: Str) -> Text { steps_in(send("status", "CIRCUITS"), row) }
 
+// Returns one row's lines from the reply to LIMITS, which has to have this many in all.
+fn limits_of(connection: Str, row: Str, in_all: Int) -> List<Text> {
+  lines = send(connection, "LIMITS").lines().map(line => Text(line))
+  expect lines[0] == "OK {in_all}" and lines.size == in_all + 1
+  lines.filter(line => line.starts_with("{row} "))
+}
+
 // ## Brightness
 
 test "the visibility sets the brightness, and survives a power failure" {
@@ -332,6 +339,16 @@ test "a saved total of a whole row counts as one less, and all else that was sav
     expect send("tower", "CIRCUITS")
       .contains("north a step=0 target=0 supply=ok regulator=ok tagged=yes")
     expect send("tower", "REPAIRS 09") == "OK 1\nREPAIR REGULATOR north b"
+
+    expect limits_of("tower", "north", in_all: 7)
+      == ["north from=0 total=30 together=31 applies=yes"]
+    command("electrician", ["SIGNIN {token}", "LIMIT north 30 31 FROM 800"])
+    power_loss()
+    start([])
+    expect limits_of("after", "north", in_all: 8) == [
+      "north from=0 total=30 together=31 applies=yes",
+      "north from=800 total=30 together=31 applies=no",
+    ]
   })
 }
 
@@ -344,6 +361,7 @@ const single_limit_end: [u8] = embed "../test/single_limit_data/state.end"
 test "data that has one limit to a row still opens" {
   with_data(single_limit_start, single_limit_log, single_limit_end, () => {
     expect status("visibility") == "6000"
+    expect limits_of("tower", "south", in_all: 7) == ["south from=0 total=9 together=3 applies=yes"]
     expect send("tower", "ROWS").lines().has("south usable dark=0/9 together=0/3")
     expect send("tower", "CIRCUITS")
       .contains("north a step=0 target=0 supply=ok regulator=ok tagged=yes")
@@ -376,6 +394,31 @@ test "a limit is refused if better weather would be judged more strictly" {
     }
 
     command("electrician", ["LIMIT north 8 1 FROM 3000", "LIMIT north 8 1 FROM 0"])
+    expect limits_of("tower", "north", in_all: 8) == [
+      "north from=0 total=8 together=1 applies=yes",
+      "north from=3000 total=8 together=1 applies=no",
+    ]
+  })
+}
+
+test "LIMITS goes by row and then by start, in whatever order they were set" {
+  with_server(() => {
+    command("electrician", ["SIGNIN {token}", "LIMIT north 16 1 FROM 1500"])
+    command("electrician", ["LIMIT approach09 5 2 FROM 900", "LIMIT north 6 1 FROM 800"])
+    command("tower", ["VISIBILITY 800"])
+    expect send("tower", "LIMITS").lines() == [
+      "OK 10",
+      "approach09 from=0 total=4 together=1 applies=yes",
+      "approach09 from=900 total=5 together=2 applies=no",
+      "threshold09 from=0 total=1 together=1 applies=yes",
+      "north from=0 total=4 together=1 applies=no",
+      "north from=800 total=6 together=1 applies=yes",
+      "north from=1500 total=16 together=1 applies=no",
+      "center from=0 total=8 together=1 applies=yes",
+      "south from=0 total=4 together=1 applies=yes",
+      "threshold27 from=0 total=1 together=1 applies=yes",
+      "approach27 from=0 total=4 together=1 applies=yes",
+    ]
   })
 }
 
@@ -401,6 +444,8 @@ test "of two limits that are sent at once and can't both stand, just one is acce
     })
 
     expect replies.sorted() == [refusal, "OK"]
+    expect limits_of("tower", "north", in_all: 11)[4]
+      .starts_with(if replies[0] == "OK" { "north from=800 " } else { "north from=900 " })
   })
 }
 

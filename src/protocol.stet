@@ -16,7 +16,7 @@ pub type Request =
   | untag(Circuit)
   | set_limit(RowLimit)
 
-pub type Query = status | rows | circuits | lamps(Row) | repairs(Direction)
+pub type Query = status | rows | limits | circuits | lamps(Row) | repairs(Direction)
 
 // The changes that any caller may make.
 pub type Command =
@@ -38,6 +38,7 @@ pub fn parse(line: [u8]) -> Request fails ParseError {
   match words {
     ["STATUS"] => :query(:status)
     ["ROWS"] => :query(:rows)
+    ["LIMITS"] => :query(:limits)
     ["CIRCUITS"] => :query(:circuits)
     ["LAMPS", row] => :query(:lamps(parse_row(row)))
     ["REPAIRS", direction] => :query(:repairs(parse_direction(direction)))
@@ -62,7 +63,7 @@ pub fn parse(line: [u8]) -> Request fails ParseError {
 
 fn is_command(word: Str) -> Bool {
   word is "STATUS" | "ROWS" | "CIRCUITS" | "LAMPS" | "REPAIRS" | "SELECT" | "VISIBILITY" | "LIMIT"
-    | "SIGNIN" | "TAG" | "UNTAG" | "WATCH"
+    | "LIMITS" | "SIGNIN" | "TAG" | "UNTAG" | "WATCH"
 }
 
 fn parse_number(word: Str) -> Int { word.parse_digits(10) else fail ParseError.range }

@@ -14,6 +14,7 @@ pub fn answer(airfield: Airfield, query: Query) -> Text {
       limits = airfield.current_limits()
       listing(Row.all.map(row => row_line(airfield, limits, row)))
     }
+    :limits => listing(Row.all.flat_map(row => limit_lines(airfield, row)))
     :circuits => listing(layout.all_circuits().map(circuit => circuit_line(airfield, circuit)))
     :lamps(row) => listing(row.all_lamps().map(lamp => lamp_line(airfield, lamp)))
     :repairs(direction) =>
@@ -46,6 +47,15 @@ fn row_line(airfield: Airfield, limits: Limits, row: Row) -> Text {
 
   critical = usability.critical_lamps(airfield.outages, limits, row)
   "{line} critical={critical.map(lamp => "{lamp.number}").join(",")}"
+}
+
+fn limit_lines(airfield: Airfield, row: Row) -> List<Text> {
+  applying = airfield.limits.applying(row, airfield.visibility)
+  airfield.limits.of_row(row).map(setting => {
+    counts = "total={setting.limit.total} together={setting.limit.together}"
+    applies = if setting == applying { "yes" } else { "no" }
+    "{row.name} from={setting.from} {counts} applies={applies}"
+  })
 }
 
 fn circuit_line(airfield: Airfield, circuit: Circuit) -> Text {
