@@ -6,7 +6,7 @@ import server/store
 import ./brightness { Step, Visibility }
 import ./layout { Circuit, Direction, Lamp, Row, far_approach }
 import ./outages { Fault, Outage, can_energize, cuts }
-import ./schedule { RowLimit, Schedule }
+import ./schedule { LaterStart, RowLimit, Schedule }
 import ./sign_in { Electrician }
 import ./usability { Limits }
 
@@ -28,8 +28,8 @@ pub type Airfield {
       if (old self).is_tagged(circuit) { @is_tagged(circuit) }
     }
   }
-  // Only `set_limit`, which takes an Electrician, changes a limit.
-  claim every method except [set_limit] { identical(@limits, old @limits) }
+  // Only `set_limit` and `remove_limit`, which take an Electrician, change a limit.
+  claim every method except [set_limit, remove_limit] { identical(@limits, old @limits) }
   // Only a ramp raises a circuit's step.
   claim every method except [ramp] {
     every circuit: Circuit { @step(circuit) <= (old self).step(circuit) }
@@ -56,6 +56,15 @@ pub fn Airfield.set_limit(edit self, _by: Electrician, setting: RowLimit) {
   claim identical(self, Airfield { ..old self, limits: @limits })
 
   @limits.set(setting)
+}
+
+pub fn Airfield.remove_limit(edit self, _by: Electrician, row: Row, from: LaterStart) {
+  claim schedule.removes_only(old @limits, @limits, row, from)
+
+  // Nothing else changes.
+  claim identical(self, Airfield { ..old self, limits: @limits })
+
+  @limits.remove(row, from)
 }
 
 // The limits that apply at the reported visibility.

@@ -430,6 +430,41 @@ test "a row may have five limits, and `order` comes before `many`" {
     expect send("electrician", "LIMIT north 5 1 FROM 3000") == "ERR many"
     expect send("electrician", "LIMIT north 6 1 FROM 3000") == "ERR order"
     command("electrician", ["LIMIT north 6 1 FROM 9999", "LIMIT north 4 1"])
+
+    // Removing one makes room for another.
+    command("electrician", ["UNLIMIT north FROM 800", "UNLIMIT north FROM 800"])
+    command("electrician", ["LIMIT north 5 1 FROM 3000"])
+    send_sigterm()
+    start([])
+    expect limits_of("after", "north", in_all: 11) == [
+      "north from=0 total=4 together=1 applies=yes",
+      "north from=550 total=5 together=1 applies=no",
+      "north from=1500 total=5 together=1 applies=no",
+      "north from=3000 total=5 together=1 applies=no",
+      "north from=9999 total=6 together=1 applies=no",
+    ]
+  })
+}
+
+test "a badly formed line gets its own error, then `denied`, and neither changes a limit" {
+  with_server(() => {
+    for (request, reply) in [
+      ("LIMIT north 1 1 FROM 800", "ERR denied"),
+      ("UNLIMIT north FROM 800", "ERR denied"),
+      ("LIMIT north 31 1 FROM 800", "ERR range"),
+      ("LIMIT north 5 1 FROM 10000", "ERR range"),
+      ("UNLIMIT north FROM 0", "ERR range"),
+      ("UNLIMIT north 800", "ERR args"),
+      ("LIMIT north 5 1 AT 800", "ERR args"),
+      ("LIMITS north", "ERR args"),
+      ("UNLIMIT nowhere FROM 800", "ERR missing"),
+    ] {
+      received = write_bytes("caller", "{request}\n", 1s)
+      expect received.bytes() == "{reply}\n" and not received.is_closed()
+    }
+
+    expect send("caller", "LIMITS").lines()[..2]
+      == ["OK 7", "approach09 from=0 total=4 together=1 applies=yes"]
   })
 }
 
@@ -676,11 +711,13 @@ test "whatever fails, a tag that was confirmed keeps its circuit dead" {
 // ## Restarts
 
 // Everything that the electrician can see of the airfield, with the lights off.
-fn survey(connection: Str) -> Text { send(connection, "ROWS\nCIRCUITS") }
+fn survey(connection: Str) -> Text { send(connection, "ROWS\nLIMITS\nCIRCUITS") }
 
 test "whatever fails, a confirmed limit, failure, repair or untag is kept, and nothing else changes" {
   (request, undo) = each(
     ("LIMIT south 9 3", "LIMIT south 6 2"),
+    ("LIMIT south 9 3 FROM 800", "UNLIMIT south FROM 800"),
+    ("UNLIMIT center FROM 800", "LIMIT center 9 3 FROM 800"),
     ("FAIL LAMP south 8", "REPAIR LAMP south 8"),
     ("REPAIR LAMP south 7", "FAIL LAMP south 7"),
     ("UNTAG north a", "TAG north a"),

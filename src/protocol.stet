@@ -5,7 +5,7 @@ import ./brightness { Visibility }
 import ./layout { Circuit, Direction, Lamp, Row, Supply }
 import ./outages { Fault }
 import ./patterns { Limit }
-import ./schedule { RowLimit, Start }
+import ./schedule { LaterStart, RowLimit, Start }
 
 pub type Request =
   | query(Query)
@@ -15,6 +15,7 @@ pub type Request =
   | tag(Circuit)
   | untag(Circuit)
   | set_limit(RowLimit)
+  | remove_limit(Row, LaterStart)
 
 pub type Query = status | rows | limits | circuits | lamps(Row) | repairs(Direction)
 
@@ -50,6 +51,7 @@ pub fn parse(line: [u8]) -> Request fails ParseError {
       setting = parse_limit(parse_row(row), total, together)
       :set_limit(RowLimit { ..setting, from: parse_start(meters) })
     }
+    ["UNLIMIT", row, "FROM", meters] => :remove_limit(parse_row(row), parse_later_start(meters))
     ["FAIL", ..] => :command(:fail_part(parse_part(words[1..])))
     ["REPAIR", ..] => :command(:repair(parse_part(words[1..])))
     ["WATCH"] => :watch
@@ -63,7 +65,7 @@ pub fn parse(line: [u8]) -> Request fails ParseError {
 
 fn is_command(word: Str) -> Bool {
   word is "STATUS" | "ROWS" | "CIRCUITS" | "LAMPS" | "REPAIRS" | "SELECT" | "VISIBILITY" | "LIMIT"
-    | "LIMITS" | "SIGNIN" | "TAG" | "UNTAG" | "WATCH"
+    | "LIMITS" | "UNLIMIT" | "SIGNIN" | "TAG" | "UNTAG" | "WATCH"
 }
 
 fn parse_number(word: Str) -> Int { word.parse_digits(10) else fail ParseError.range }
@@ -96,6 +98,10 @@ fn parse_limit(row: Row, total: Str, together: Str) -> RowLimit {
 }
 
 fn parse_start(word: Str) -> Start { Start.of(parse_number(word)) else fail ParseError.range }
+
+fn parse_later_start(word: Str) -> LaterStart {
+  LaterStart.of(parse_number(word)) else fail ParseError.range
+}
 
 fn parse_count(word: Str, most: Size) -> Size {
   count = parse_number(word)

@@ -33,3 +33,9 @@ expect parse("LIMIT north 5 1 FROM {each("10000", "-1", "fog")}") fails :range
 expect parse("LIMIT north {each("31 1", "1 32")} FROM 800") fails :range
 expect parse("LIMIT north 5 1 {each("AT 800", "800", "FROM", "FROM 800 900")}") fails :args
 expect parse("LIMIT nowhere 5 1 FROM fog") fails :missing
+
+expect parse("UNLIMIT north FROM 1") == :remove_limit(:north, 1)
+expect parse("UNLIMIT north FROM 9999") == :remove_limit(:north, 9_999)
+expect parse("UNLIMIT north FROM {each(0, 10_000)}") fails :range
+expect parse("UNLIMIT nowhere FROM 0") fails :missing
+expect parse("UNLIMIT") fails :args

@@ -12,6 +12,9 @@ const max_limits_per_row = 5
 // The visibility at which a limit starts.
 pub type Start = Int where 0 <= it <= 9_999
 
+// A limit from 0 can't be removed, so a row always has one that applies.
+pub type LaterStart = Start where it > 0
+
 // A limit that may be set. It can't excuse the whole row.
 pub data RowLimit { row: Row, limit: Limit, from: Start = 0 } where limit.total < row.lamps
 
@@ -132,7 +135,20 @@ pub fn Schedule.set(edit self, setting: RowLimit) {
   if setting.from == 0 {
     @from_zero.by_row[setting.row] = setting.limit
   } else {
-    @later.retain(other => other.row != setting.row or other.from != setting.from)
+    @remove(setting.row, setting.from)
     @later.add(setting)
   }
+}
+
+// The row has no limit from this visibility, and the rest are kept.
+pub spec fn removes_only(before: Schedule, after: Schedule, row: Row, from: Start) -> Bool {
+  every other: RowLimit {
+    after.has(other) == (before.has(other) and not (other.row == row and other.from == from))
+  }
+}
+
+pub fn Schedule.remove(edit self, row: Row, from: LaterStart) {
+  claim removes_only(old self, self, row, from)
+
+  @later.retain(other => other.row != row or other.from != from)
 }

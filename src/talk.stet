@@ -86,7 +86,7 @@ fn Session.next_line(edit self, edit connection: listener.Connection) -> List<u8
 
 fn Session.respond(edit self, request: Request, socket: net.Conn, tokens: config.Tokens) -> Text {
   // A change is confirmed only once the store has accepted it, and other requests change nothing.
-  claim if request is :command(_) | :tag(_) | :untag(_) | :set_limit(_) {
+  claim if request is :command(_) | :tag(_) | :untag(_) | :set_limit(_) | :remove_limit(_, _) {
     if succeeds { state.change returned _ }
   } else {
     state.change never called
@@ -100,6 +100,10 @@ fn Session.respond(edit self, request: Request, socket: net.Conn, tokens: config
   // A limit changes only when the electrician asks for that very one.
   claim before Airfield.set_limit(_, _, setting) {
     request == :set_limit(setting) and (old @electrician) is not none
+  }
+
+  claim before Airfield.remove_limit(_, _, row, from) {
+    request == :remove_limit(row, from) and (old @electrician) is not none
   }
 
   // A new airfield would have no tags. The exception is for the store, and not for these closures.
@@ -121,6 +125,10 @@ fn Session.respond(edit self, request: Request, socket: net.Conn, tokens: config
     :set_limit(setting) => {
       electrician = @electrician else fail Denial.denied
       state.change(airfield => airfield.set_limit(electrician, setting))
+    }
+    :remove_limit(row, from) => {
+      electrician = @electrician else fail Denial.denied
+      state.change(airfield => airfield.remove_limit(electrician, row, from))
     }
   }
 
