@@ -856,6 +856,10 @@ type LowNumber = Int where 1 <= it <= 5
 type LowLimit = Int where 0 <= it <= 3
 type Meters = Int where 0 <= it <= 6_000
 
+// With few starts, a limit often replaces another, and a report is often at one or just below it.
+const edges: List<Int> = [0, 1, 799, 800, 1_500, 2_999, 3_000, 6_000]
+type Edge = Int where 0 <= it < 8
+
 type Part = lamp(Row, LowNumber) | regulator(Row, Supply) | supply(Supply)
 type Total = low(LowLimit) | all_but_one | whole_row
 type Caller = tower | nikos | eleni
@@ -869,7 +873,8 @@ type Action =
   | fail_part(Part)
   | repair(Part)
   | repair_one(pick: Size)
-  | limit(Caller, Row, Total, together: LowLimit)
+  | limit(Caller, Row, Total, together: LowLimit, from: Edge?)
+  | unlimit(Caller, Row, from: Edge)
   | tag(Caller, Row, Supply)
   | untag(Caller, Row, Supply)
   | untag_one(Caller, pick: Size)
@@ -916,21 +921,43 @@ fn untag_in_both(edit plain: Model, caller: Caller, circuit: Str) {
   if caller is not :tower { plain.tagged.swap_remove(circuit) }
 }
 
-fn limit_in_both(edit plain: Model, caller: Caller, row: Row, total: Total, together: Int) {
+fn limit_in_both(
+  edit plain: Model,
+  caller: Caller,
+  row: Row,
+  total: Total,
+  together: Int,
+  from: Int?,
+) {
   lamps: Int = match total {
     :low(count) => count
     :all_but_one => row.lamps - 1
     :whole_row => row.lamps
   }
 
-  request = "LIMIT {row.name} {lamps} {together}"
+  request = "LIMIT {row.name} {lamps} {together}{from.map(meters => " FROM {meters}") else ""}"
   if total is :whole_row {
     expect caller.reply_to(request) == "ERR range"
     return
   }
 
+  expect caller.reply_to(request)
+    == if caller is :tower {
+      "ERR denied"
+    } else {
+      plain.set_limit(row.name, from else 0, lamps, together)
+    }
+}
+
+fn unlimit_in_both(edit plain: Model, caller: Caller, row: Row, from: Int) {
+  request = "UNLIMIT {row.name} FROM {from}"
+  if from == 0 {
+    expect caller.reply_to(request) == "ERR range"
+    return
+  }
+
   caller.ask(request)
-  if caller is not :tower { plain.limits[row.name] = (lamps, together) }
+  if caller is not :tower { plain.limits.swap_remove((row.name, from)) }
 }
 
 fn act_on_both(edit plain: Model, action: Action) {
@@ -951,7 +978,9 @@ fn act_on_both(edit plain: Model, action: Action) {
     :repair_one(pick) => if one_of(plain.failed, pick) is some(part) {
       repair_in_both(edit plain, part)
     }
-    :limit(caller, row, total, together) => limit_in_both(edit plain, caller, row, total, together)
+    :limit(caller, row, total, together, from) =>
+      limit_in_both(edit plain, caller, row, total, together, from.map(edge => edges[edge]))
+    :unlimit(caller, row, from) => unlimit_in_both(edit plain, caller, row, edges[from])
     :tag(caller, row, supply) => {
       caller.ask("TAG {row.name} {supply.name}")
       if caller is not :tower { plain.tagged.add("{row.name} {supply.name}") }
@@ -981,11 +1010,12 @@ fn take_listing(edit lines: List<Text>) -> List<Text> {
 
 fn check_replies(plain: Model) {
   lamps = Row.all.map(row => "LAMPS {row.name}")
-  var lines = call(lamps + ["STATUS", "ROWS", "CIRCUITS", "REPAIRS 09", "REPAIRS 27"])
+  var lines = call(lamps + ["STATUS", "ROWS", "LIMITS", "CIRCUITS", "REPAIRS 09", "REPAIRS 27"])
   for row in plain.lamp_lines() { expect take_listing(edit lines) == row }
 
   expect lines.remove(0) == "OK {plain.status()}"
   expect take_listing(edit lines) == plain.row_lines()
+  expect take_listing(edit lines) == plain.limit_lines()
   expect take_listing(edit lines) == plain.circuit_lines()
   for runway in ["09", "27"] {
     jobs = take_listing(edit lines)
@@ -1013,9 +1043,7 @@ fn start_watching() -> List<Text> {
 }
 
 // There's one action between each two beats, so the model knows every circuit's exact step.
-test "through any run of commands and restarts, the replies are the model's" (
-  actions: [Action; 30],
-) {
+fn check_run(actions: [Action]) {
   with_server(() => {
     var plain = Model {}
     var last_beat = checkpoint().at
@@ -1036,4 +1064,42 @@ test "through any run of commands and restarts, the replies are the model's" (
       plain.beat()
     }
   })
+}
+
+test "through any run of commands and restarts, the replies are the model's" (
+  actions: [Action; 30],
+) {
+  check_run(actions)
+}
+
+// Those runs seldom give one row several limits. These keep to one row, and begin with five.
+type RowAction =
+  | visibility(Edge)
+  | fail_lamp(LowNumber)
+  | repair_one(pick: Size)
+  | limit(Total, together: LowLimit, from: Edge)
+  | unlimit(from: Edge)
+
+fn RowAction.on(self, row: Row) -> Action {
+  match self {
+    :visibility(edge) => :visibility(edges[edge])
+    :fail_lamp(number) => :fail_part(:lamp(row, number))
+    :repair_one(pick) => :repair_one(pick)
+    :limit(total, together, from) => :limit(:nikos, row, total, together, from)
+    :unlimit(from) => :unlimit(:nikos, row, from)
+  }
+}
+
+test "through any run of limits, reports and failures on one row, the replies are the model's" (
+  row: Row,
+  actions: [RowAction; 20],
+) {
+  opening: List<RowAction> = [
+    :limit(:low(0), 0, 0),
+    :limit(:low(1), 1, 1),
+    :limit(:low(2), 1, 3),
+    :limit(:low(3), 2, 4),
+    :limit(:all_but_one, 3, 7),
+  ]
+  check_run((opening + actions).map(action => action.on(row)))
 }

@@ -54,7 +54,8 @@ pub data Model {
   visibility: Int = 0,
   failed: Set<Text> = Set(),  // such as "LAMP north 7"
   tagged: Set<Text> = Set(),  // such as "north a"
-  limits: Map<Text, (Int, Int)> = Map(),
+  // From a row and a visibility, to `total` and `together`.
+  limits: Map<(Text, Int), (Int, Int)> = Map.of(rows, row => ((row.name, 0), (row.first_total, 1))),
   steps: Map<Text, Int> = Map(),
 }
 
@@ -109,9 +110,42 @@ fn Model.picture(self, row: RowFacts) -> Text {
   seen
 }
 
+fn Model.starts(self, row: Str) -> List<Int> {
+  @limits.keys().filter(key => key.0 == row).map(key => key.1).sorted()
+}
+
+fn Model.limit(self, row: Text, from: Int) -> (Int, Int) {
+  @limits.get((row, from)) else panic("there's no such limit")
+}
+
+fn Model.applying_start(self, row: Str) -> Int {
+  @starts(row).last_where(from => from <= @visibility) else panic("there's no limit from 0")
+}
+
+// Returns the reply to the electrician's LIMIT.
+pub fn Model.set_limit(edit self, row: Text, from: Int, total: Int, together: Int) -> Text {
+  var later = copy self
+  later.limits[(row, from)] = (total, together)
+  limits = later.starts(row).map(start => later.limit(row, start))
+  if not limits.map(limit => limit.0).is_sorted() { return "ERR order" }
+  if not limits.map(limit => limit.1).is_sorted() { return "ERR order" }
+  if limits.size > 5 { return "ERR many" }
+
+  self = later
+  "OK"
+}
+
+pub fn Model.limit_lines(self) -> List<Text> {
+  rows.flat_map(row => @starts(row.name).map(from => {
+    (total, together) = @limit(row.name, from)
+    "{row.name} from={from} total={total} together={together}"
+      + " applies={if from == @applying_start(row.name) { "yes" } else { "no" }}"
+  }))
+}
+
 pub fn Model.row_lines(self) -> List<Text> {
   rows.map(row => {
-    (total, together) = @limits.get(row.name) else (row.first_total, 1)
+    (total, together) = @limit(row.name, @applying_start(row.name))
     expected_line(row.name, @picture(row), total, together)
   })
 }
