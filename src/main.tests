@@ -136,6 +136,7 @@ test "the runway isn't called usable until its lights have come up" {
   with_server(() => {
     expect send("tower", "STATUS")
       == "OK runway=off state=off visibility=0 brightness=5 09=usable 27=usable dark=0"
+        + " min09=0 min27=0"
     command("tower", ["SELECT 27"])
     expect status("state") == "ramping"
     wait(3s)
@@ -156,8 +157,10 @@ test "the lights aren't called off until they're out, however long the disk hold
     set_disk_fault(:ok)
     wait(10s)
     expect steps("north") == "0 0"
-    expect events("watcher")
-      == ["EVENT runway=off state=off visibility=0 brightness=5 09=usable 27=usable dark=0"]
+    expect events("watcher") == [
+      "EVENT runway=off state=off visibility=0 brightness=5 09=usable 27=usable dark=0"
+        + " min09=0 min27=0",
+    ]
   })
 }
 
@@ -167,6 +170,7 @@ test "two dark neighbors close a direction, until the user's limit allows them" 
     wait(3s)
     expect send("tower", "STATUS")
       == "OK runway=09 state=unusable visibility=0 brightness=5 09=unusable 27=usable dark=2"
+        + " min09=none min27=0"
     expect send("tower", "ROWS").contains("approach09 unusable dark=2/4 together=2/1")
 
     command("electrician", ["SIGNIN {token}", "LIMIT approach09 5 4"])
@@ -223,7 +227,8 @@ test "the repairs mend a supply, and leave the tags on, if that's enough" {
     expect send("electrician", "REPAIRS 09") == "OK 1\nREPAIR SUPPLY b"
 
     command("electrician", ["REPAIR SUPPLY b"])
-    expect send("electrician", "STATUS").ends_with("09=marginal 27=marginal dark=104")
+    expect send("electrician", "STATUS")
+      .ends_with("09=marginal 27=marginal dark=104 min09=0 min27=0")
     expect send("electrician", "CIRCUITS").count("tagged=yes") == 7
   })
 }
@@ -272,6 +277,7 @@ test "the tower can't reopen a closed runway, even while the electrician is sign
     expect send("tower", "LIMIT north 4 2") == "ERR denied"
     expect send("tower", "STATUS")
       == "OK runway=09 state=unusable visibility=0 brightness=5 09=unusable 27=unusable dark=2"
+        + " min09=none min27=none"
   })
 }
 
@@ -311,6 +317,7 @@ test "the highest limits don't excuse a black runway" {
     command("electrician", ["SELECT 09", "FAIL SUPPLY a", "FAIL SUPPLY b"])
     expect send("electrician", "STATUS")
       == "OK runway=09 state=unusable visibility=0 brightness=5 09=unusable 27=unusable dark=205"
+        + " min09=none min27=none"
     expect send("electrician", "REPAIRS 09") == "OK 1\nREPAIR SUPPLY b"
   })
 }
@@ -377,12 +384,28 @@ test "a dead circuit is allowed from its limit's start, and closes the runway a 
     wait(3s)
     expect send("tower", "STATUS")
       == "OK runway=09 state=usable visibility=3000 brightness=2 09=marginal 27=marginal dark=30"
+        + " min09=3000 min27=3000"
     expect send("tower", "REPAIRS 09") == "OK 0"
 
     expect send("tower", "VISIBILITY 2999\nSTATUS")
       == "OK\n"
         + "OK runway=09 state=unusable visibility=2999 brightness=3 09=unusable 27=unusable dark=30"
+        + " min09=3000 min27=3000"
     expect send("tower", "REPAIRS 09") == "OK 1\nREPAIR REGULATOR center a"
+  })
+}
+
+test "a direction's least visibility is the greatest that one of its rows needs" {
+  with_server(() => {
+    command("electrician", ["SIGNIN {token}", "LIMIT north 16 1 FROM 1500"])
+    command("electrician", ["LIMIT approach27 15 1 FROM 5000", "TAG north a"])
+    command("tower", ["FAIL REGULATOR approach27 b", "VISIBILITY 2000"])
+    expect send("tower", "STATUS")
+      .ends_with("09=marginal 27=unusable dark=31 min09=1500 min27=5000")
+
+    command("tower", ["FAIL LAMP approach09 3", "FAIL LAMP approach09 4"])
+    expect send("tower", "STATUS")
+      .ends_with("09=unusable 27=unusable dark=33 min09=none min27=5000")
   })
 }
 
@@ -506,18 +529,25 @@ fn events(connection: Str) -> List<Text> {
 
 test "a watcher who has been quiet for hours is told of each change, and can still send commands" {
   with_server(() => {
-    expect send("electrician", "WATCH").lines()
-      == ["OK", "EVENT runway=off state=off visibility=0 brightness=5 09=usable 27=usable dark=0"]
+    expect send("electrician", "WATCH").lines() == [
+      "OK",
+      "EVENT runway=off state=off visibility=0 brightness=5 09=usable 27=usable dark=0"
+        + " min09=0 min27=0",
+    ]
     wait(3h, jumps: 10)
 
     command("tower", ["SELECT 09"])
     wait(3s)
     command("tower", ["FAIL LAMP south 9", "FAIL LAMP south 9", "FAIL LAMP south 10"])
     expect events("electrician") == [
-      "EVENT runway=09 state=ramping visibility=0 brightness=5 09=usable 27=usable dark=0",
-      "EVENT runway=09 state=usable visibility=0 brightness=5 09=usable 27=usable dark=0",
-      "EVENT runway=09 state=usable visibility=0 brightness=5 09=marginal 27=marginal dark=1",
-      "EVENT runway=09 state=unusable visibility=0 brightness=5 09=unusable 27=unusable dark=2",
+      "EVENT runway=09 state=ramping visibility=0 brightness=5 09=usable 27=usable dark=0"
+        + " min09=0 min27=0",
+      "EVENT runway=09 state=usable visibility=0 brightness=5 09=usable 27=usable dark=0"
+        + " min09=0 min27=0",
+      "EVENT runway=09 state=usable visibility=0 brightness=5 09=marginal 27=marginal dark=1"
+        + " min09=0 min27=0",
+      "EVENT runway=09 state=unusable visibility=0 brightness=5 09=unusable 27=unusable dark=2"
+        + " min09=none min27=none",
     ]
     expect send("electrician", "REPAIRS 09") == "OK 1\nREPAIR LAMP south 10"
   })
@@ -538,8 +568,10 @@ test "a watcher is warned when a tighter limit makes the runway marginal" {
   with_server(() => {
     _ = send("electrician", "WATCH")
     command("workshop", ["SIGNIN {token}", "LIMIT approach27 0 1"])
-    expect events("electrician")
-      == ["EVENT runway=off state=off visibility=0 brightness=5 09=usable 27=marginal dark=0"]
+    expect events("electrician") == [
+      "EVENT runway=off state=off visibility=0 brightness=5 09=usable 27=marginal dark=0"
+        + " min09=0 min27=0",
+    ]
   })
 }
 
@@ -548,8 +580,10 @@ test "a watcher that's partway through a line is still warned" {
     _ = send("electrician", "WATCH")
     _ = write_bytes("electrician", "REPAIRS", 1s)
     command("tower", ["FAIL LAMP south 9"])
-    expect events("electrician")
-      == ["EVENT runway=off state=off visibility=0 brightness=5 09=marginal 27=marginal dark=1"]
+    expect events("electrician") == [
+      "EVENT runway=off state=off visibility=0 brightness=5 09=marginal 27=marginal dark=1"
+        + " min09=0 min27=0",
+    ]
   })
 }
 
@@ -589,6 +623,7 @@ test "a watcher that stops reading holds nobody up, and skips to the latest stat
     wait(3s)
     latest =
       "EVENT runway=09 state=usable visibility=1200 brightness=4 09=marginal 27=marginal dark=1"
+        + " min09=0 min27=0"
     expect events("reading").last() == latest
 
     backlog = events("stalled")
@@ -621,7 +656,8 @@ test "an event waits for the end of a listing that's held up partway" {
     wait(2s)
     command("tower", ["VISIBILITY 100"])
 
-    event = "EVENT runway=off state=off visibility=100 brightness=5 09=usable 27=usable dark=0\n"
+    event = "EVENT runway=off state=off visibility=100 brightness=5 09=usable 27=usable dark=0"
+      + " min09=0 min27=0\n"
     received = write_bytes("electrician", "", 1s).bytes().utf8_lossy()
     earlier = received.cut_text(event).0.count(listing)
     expect 0 < earlier < 200

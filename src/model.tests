@@ -194,11 +194,24 @@ fn Model.state(self) -> Str {
   if is_steady { "usable" } else { "ramping" }
 }
 
+// The airfield once this visibility has been reported.
+pub fn Model.at(self, visibility: Int) -> Model { Model { ..self, visibility } }
+
+// A judgment can only change where a limit starts, so this tries each start in turn.
+fn Model.least_visibility(self, runway: Str) -> Text {
+  for from in Set.of(@limits.keys().map(key => key.1)).keys().sorted() {
+    if not @at(from).is_closed(runway) { return "{from}" }
+  }
+
+  "none"
+}
+
 pub fn Model.status(self) -> Text {
   lines = @row_lines()
   "runway={@runway} state={@state()} visibility={@visibility} brightness={@brightness()}"
     + " 09={worst_of(lines, "09")} 27={worst_of(lines, "27")}"
     + " dark={rows.sum(row => @picture(row).count("x"))}"
+    + " min09={@least_visibility("09")} min27={@least_visibility("27")}"
 }
 
 // The airfield once every regulator and supply has been mended.

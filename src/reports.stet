@@ -1,6 +1,7 @@
 // The replies to queries.
 import ./airfield { Airfield }
 import ./layout { Circuit, Direction, Lamp, Row }
+import ./minimums
 import ./outages { Outage }
 import ./patterns
 import ./protocol { Query }
@@ -33,7 +34,13 @@ pub fn status(airfield: Airfield) -> Text {
 
   dark = Row.all.sum(row => patterns.dark_count(usability.pattern_of(airfield.outages, row)))
   weather = "visibility={airfield.visibility} brightness={airfield.brightness()}"
-  "runway={runway} state={airfield.verdict().name} {weather} {conditions.join(" ")} dark={dark}"
+  "runway={runway} state={airfield.verdict().name} {weather} {conditions.join(" ")} dark={dark} "
+    + Direction.all.map(direction => minimum_field(airfield, direction)).join(" ")
+}
+
+fn minimum_field(airfield: Airfield, direction: Direction) -> Text {
+  least = minimums.least_visibility(airfield.outages, airfield.limits, direction)
+  "min{direction.label}={least.map(meters => "{meters}") else "none"}"
 }
 
 fn row_line(airfield: Airfield, limits: Limits, row: Row) -> Text {

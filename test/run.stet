@@ -31,7 +31,7 @@ fn main() {
   }
 
   for edit watcher in watchers {
-    while not watcher.read().ends_with("dark=205") {}
+    while not watcher.read().ends_with("dark=205 min09=none min27=none") {}
   }
 
   _ = exec.stop(first, :kill, 10s)

@@ -1,0 +1,56 @@
+// How far the visibility can fall before a direction closes.
+must not panic
+
+import ./brightness { Visibility }
+import ./layout { Direction, Row }
+import ./outages { Outage }
+import ./patterns
+import ./schedule { Schedule }
+import ./usability { allows_landing, true_pattern }
+
+// Returns none if the direction is closed in any weather.
+pub fn least_visibility(
+  outages: Set<Outage>,
+  limits: Schedule,
+  direction: Direction,
+) -> Visibility? {
+  claim every visibility: Visibility {
+    allows_landing(outages, limits.at(visibility), direction)
+      == (result is some(least) and least <= visibility)
+  }
+
+  var needed: Visibility = 0
+  for row in Row.all {
+    if row.serves(direction) {
+      needed = max(needed, try least_for_row(outages, limits, row))
+    }
+  }
+
+  needed
+}
+
+// A row's limits only get easier, so it meets all of them from the first that it meets.
+fn least_for_row(outages: Set<Outage>, limits: Schedule, row: Row) -> Visibility? {
+  claim every visibility: Visibility {
+    patterns.meets(true_pattern(outages, row), limits.at(visibility).of(row))
+      == (result is some(least) and least <= visibility)
+  }
+
+  pattern = usability.pattern_of(outages, row)
+  limits.of_row(row).first_where(setting => patterns.is_within(pattern, setting.limit))?.from
+}
+
+// **Better visibility never closes a direction,** whatever limits were set or removed.
+pub proof fn better_never_closes(
+  outages: Set<Outage>,
+  limits: Schedule,
+  direction: Direction,
+  worse: Visibility,
+  better: Visibility,
+) {
+  require worse <= better
+
+  claim if allows_landing(outages, limits.at(worse), direction) {
+    allows_landing(outages, limits.at(better), direction)
+  }
+}
