@@ -477,6 +477,7 @@ test "a badly formed line gets its own error, then `denied`, and neither changes
       ("LIMIT north 31 1 FROM 800", "ERR range"),
       ("LIMIT north 5 1 FROM 10000", "ERR range"),
       ("UNLIMIT north FROM 0", "ERR range"),
+      ("ROWS AT fog", "ERR range"),
       ("UNLIMIT north 800", "ERR args"),
       ("LIMIT north 5 1 AT 800", "ERR args"),
       ("LIMITS north", "ERR args"),
@@ -504,6 +505,37 @@ test "of two limits that are sent at once and can't both stand, just one is acce
     expect replies.sorted() == [refusal, "OK"]
     expect limits_of("tower", "north", in_all: 11)[4]
       .starts_with(if replies[0] == "OK" { "north from=800 " } else { "north from=900 " })
+  })
+}
+
+// ## Forecasts
+
+test "a watcher hears nothing of a forecast, but hears when a least visibility changes" {
+  with_server(() => {
+    command("electrician", ["SIGNIN {token}", "LIMIT north 6 2 FROM 1500", "VISIBILITY 9000"])
+    command("electrician", ["FAIL LAMP north 7", "FAIL LAMP north 8"])
+    _ = send("watcher", "WATCH")
+    expect send("tower", "ROWS").lines().has("north marginal dark=2/6 together=2/2 critical=6,9")
+    expect send("tower", "REPAIRS 09") == "OK 0"
+    expect send("tower", "ROWS AT 1499").lines().has("north unusable dark=2/4 together=2/1")
+    expect send("tower", "REPAIRS 09 AT 1499") == "OK 1\nREPAIR LAMP north 8"
+    expect events("watcher") == []
+
+    command("electrician", ["LIMIT north 6 2 FROM 800"])
+    expect events("watcher") == [
+      "EVENT runway=off state=off visibility=9000 brightness=1 09=marginal 27=marginal dark=2"
+        + " min09=800 min27=800",
+    ]
+  })
+}
+
+test "no weather excuses a row that's wholly dark" {
+  with_server(() => {
+    command("electrician", ["SIGNIN {token}", "LIMIT north 30 31 FROM 1500"])
+    command("electrician", ["TAG north a", "FAIL REGULATOR north b"])
+    expect send("tower", "STATUS").ends_with("dark=31 min09=none min27=none")
+    expect send("tower", "REPAIRS 27 AT 20000") == "OK 1\nREPAIR REGULATOR north b"
+    expect send("tower", "REPAIRS 27") == "OK 2\nREPAIR REGULATOR north b\nUNTAG north a"
   })
 }
 
@@ -947,6 +979,14 @@ fn one_of(names: Set<Text>, pick: Size) -> Text? {
   if names.is_empty() { none } else { names.keys()[pick % names.size] }
 }
 
+// Each report is first asked about as a forecast, which has to come true.
+fn report_in_both(edit plain: Model, meters: Int) {
+  queries: List<Text> = ["ROWS", "REPAIRS 09", "REPAIRS 27"]
+  foretold = call(queries.map(query => "{query} AT {meters}"))
+  expect call(["VISIBILITY {meters}"] + queries) == ["OK"] + foretold
+  plain.visibility = meters
+}
+
 fn repair_in_both(edit plain: Model, part: Str) {
   expect call(["REPAIR {part}"]) == ["OK"]
   plain.failed.swap_remove(part)
@@ -1002,10 +1042,7 @@ fn act_on_both(edit plain: Model, action: Action) {
       plain.runway = direction?.label else "off"
       expect call(["SELECT {plain.runway}"]) == ["OK"]
     }
-    :visibility(meters) => {
-      expect call(["VISIBILITY {meters}"]) == ["OK"]
-      plain.visibility = meters
-    }
+    :visibility(meters) => report_in_both(edit plain, meters)
     :fail_part(part) => {
       expect call(["FAIL {part.words()}"]) == ["OK"]
       plain.failed.add(part.words())

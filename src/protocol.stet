@@ -17,7 +17,14 @@ pub type Request =
   | set_limit(RowLimit)
   | remove_limit(Row, LaterStart)
 
-pub type Query = status | rows | limits | circuits | lamps(Row) | repairs(Direction)
+// With a forecast, the answer is for that visibility and not the reported one.
+pub type Query =
+  | status
+  | rows(forecast: Visibility?)
+  | limits
+  | circuits
+  | lamps(Row)
+  | repairs(Direction, forecast: Visibility?)
 
 // The changes that any caller may make.
 pub type Command =
@@ -38,11 +45,14 @@ pub fn parse(line: [u8]) -> Request fails ParseError {
   words = text.words().list()
   match words {
     ["STATUS"] => :query(:status)
-    ["ROWS"] => :query(:rows)
+    ["ROWS"] => :query(:rows(none))
+    ["ROWS", "AT", meters] => :query(:rows(parse_number(meters)))
     ["LIMITS"] => :query(:limits)
     ["CIRCUITS"] => :query(:circuits)
     ["LAMPS", row] => :query(:lamps(parse_row(row)))
-    ["REPAIRS", direction] => :query(:repairs(parse_direction(direction)))
+    ["REPAIRS", direction] => :query(:repairs(parse_direction(direction), none))
+    ["REPAIRS", direction, "AT", meters] =>
+      :query(:repairs(parse_direction(direction), parse_number(meters)))
     ["SELECT", "off"] => :command(:select(none))
     ["SELECT", direction] => :command(:select(parse_direction(direction)))
     ["VISIBILITY", meters] => :command(:report_visibility(parse_number(meters)))

@@ -39,3 +39,9 @@ expect parse("UNLIMIT north FROM 9999") == :remove_limit(:north, 9_999)
 expect parse("UNLIMIT north FROM {each(0, 10_000)}") fails :range
 expect parse("UNLIMIT nowhere FROM 0") fails :missing
 expect parse("UNLIMIT") fails :args
+
+expect parse("ROWS AT 0") == :query(:rows(0))
+expect parse("REPAIRS 27 AT {Int.max_value()}") == :query(:repairs(:westbound, Int.max_value()))
+expect parse("{each("ROWS", "REPAIRS 09")} AT {each("-1", "99999999999999999999")}") fails :range
+expect parse("{each("ROWS", "REPAIRS 09")} {each("AT", "800", "FROM 800")}") fails :args
+expect parse("REPAIRS 18 AT fog") fails :missing

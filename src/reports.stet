@@ -1,5 +1,6 @@
 // The replies to queries.
 import ./airfield { Airfield }
+import ./brightness { Visibility }
 import ./layout { Circuit, Direction, Lamp, Row }
 import ./minimums
 import ./outages { Outage }
@@ -11,16 +12,21 @@ import ./usability { Limits }
 pub fn answer(airfield: Airfield, query: Query) -> Text {
   match query {
     :status => "OK {status(airfield)}"
-    :rows => {
-      limits = airfield.current_limits()
+    :rows(forecast) => {
+      limits = limits_for(airfield, forecast)
       listing(Row.all.map(row => row_line(airfield, limits, row)))
     }
     :limits => listing(Row.all.flat_map(row => limit_lines(airfield, row)))
     :circuits => listing(layout.all_circuits().map(circuit => circuit_line(airfield, circuit)))
     :lamps(row) => listing(row.all_lamps().map(lamp => lamp_line(airfield, lamp)))
-    :repairs(direction) =>
-      listing(repairs.plan(airfield.outages, airfield.current_limits(), direction).map(job_line))
+    :repairs(direction, forecast) => listing(
+      repairs.plan(airfield.outages, limits_for(airfield, forecast), direction).map(job_line)
+    )
   }
+}
+
+fn limits_for(airfield: Airfield, forecast: Visibility?) -> Limits {
+  airfield.limits.at(forecast else airfield.visibility)
 }
 
 fn listing(lines: [Text]) -> Text { "OK {lines.size}" + lines.map(line => "\n{line}").join("") }

@@ -31,7 +31,7 @@ fn check_against_a_walk(airfield: Airfield) {
     expected_line(row.name, picture(airfield, row), limit.total, limit.together)
   })
 
-  expect listed(airfield, :rows) == rows
+  expect listed(airfield, :rows(none)) == rows
 
   line = status(airfield)
   expect field(line, "dark") == "{Row.all.sum(row => picture(airfield, row).count("x"))}"
