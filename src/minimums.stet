@@ -1,6 +1,7 @@
 // How far the visibility can fall before a direction closes.
 must not panic
 
+import ./airfield { Airfield }
 import ./brightness { Visibility }
 import ./layout { Direction, Row }
 import ./outages { Outage }
@@ -37,7 +38,19 @@ fn least_for_row(outages: Set<Outage>, limits: Schedule, row: Row) -> Visibility
   }
 
   pattern = usability.pattern_of(outages, row)
-  limits.of_row(row).first_where(setting => patterns.is_within(pattern, setting.limit))?.from
+  settings = limits.of_row(row)
+  prove every visibility: Visibility { settings.has(limits.applying(row, visibility)) }
+  settings.first_where(setting => patterns.is_within(pattern, setting.limit))?.from
+}
+
+// A direction is unusable exactly when it has no least visibility, or the report is below it.
+pub proof fn closed_below_least(airfield: Airfield, direction: Direction) {
+  spec condition = usability.condition(airfield.outages, airfield.current_limits(), direction)
+  claim (condition is :unusable)
+    == match least_visibility(airfield.outages, airfield.limits, direction) {
+      none => true
+      some(least) => airfield.visibility < least
+    }
 }
 
 // **Better visibility never closes a direction,** whatever limits were set or removed.
@@ -52,5 +65,9 @@ pub proof fn better_never_closes(
 
   claim if allows_landing(outages, limits.at(worse), direction) {
     allows_landing(outages, limits.at(better), direction)
+  }
+
+  prove every row: Row { limits.at(better).of(row).covers(limits.at(worse).of(row)) } by {
+    schedule.later_is_easier(limits, limits.applying(row, worse), limits.applying(row, better))
   }
 }

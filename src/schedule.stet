@@ -30,12 +30,12 @@ pub type Schedule {
   claim every setting in @later { setting.from > 0 }
   // **Order.** No limit is stricter than one for worse weather.
   claim every setting in @later { setting.limit.covers(@from_zero.of(setting.row)) }
-  // allow(slow-guard): The list has 28 limits at most.
+  // allow(slow-guard): The set has 28 limits at most.
   claim every worse in @later, better in @later {
     if worse.row == better.row and worse.from <= better.from { better.limit.covers(worse.limit) }
   }
   // A row has five limits at most, counting the one from 0.
-  // allow(slow-guard): The list has 28 limits at most.
+  // allow(slow-guard): The set has 28 limits at most.
   claim every setting in @later { @later.count(other => other.row == setting.row) <= 4 }
 
 // Version 1 had one limit to a row, for all weather.
@@ -67,7 +67,19 @@ pub fn Schedule.of_row(self, row: Row) -> List<RowLimit> {
     result.has(setting) == (setting.row == row and @has(setting))
   }
 
+  claim every at in 0..result.size, earlier in 0..at { result[earlier].from < result[at].from }
+  claim 1 <= result.size <= 5 and result[0].from == 0
+
+  // `set` needs this to show that a limit that wasn't refused has room.
+  claim every from: LaterStart {
+    result.count(other => other.from != from)
+      == 1 + @later.count(other => other.row == row and other.from != from)
+  }
+
   var settings = @later.keys().filter(setting => setting.row == row)
+  prove settings.size == @later.count(other => other.row == row)
+  prove settings.is_empty() or (@later.has(settings[0]) and settings[0].row == row)
+  prove settings.size <= 4
   settings.push(@strictest(row))
   settings.sort_by(setting => setting.from)
   settings
@@ -82,11 +94,26 @@ pub fn Schedule.applying(self, row: Row, visibility: Visibility) -> RowLimit {
 
 // The limits that the rows are judged by at this visibility.
 pub fn Schedule.at(self, visibility: Visibility) -> Limits {
+  claim every row: Row { result.of(row) == @applying(row, visibility).limit }
   claim every setting: RowLimit {
     if @applies(setting, visibility) { result.of(setting.row) == setting.limit }
+  } by {
+    later_is_easier(self, setting, @applying(setting.row, visibility))
+    later_is_easier(self, @applying(setting.row, visibility), setting)
   }
 
-  Limits { by_row: Map.of(Row.all, row => (row, @applying(row, visibility).limit)) }
+  by_row = Map.of(Row.all, row => (row, @applying(row, visibility).limit))
+  prove every row: Row { by_row.get(row) == @applying(row, visibility).limit }
+  Limits { by_row }
+}
+
+pub proof fn later_is_easier(limits: Schedule, worse: RowLimit, better: RowLimit) {
+  claim if limits.has(worse)
+      and limits.has(better)
+      and worse.row == better.row
+      and worse.from <= better.from {
+    better.limit.total >= worse.limit.total and better.limit.together >= worse.limit.together
+  }
 }
 
 // ## Changing
@@ -102,9 +129,8 @@ spec fn clash(first: RowLimit, second: RowLimit) -> Bool {
 pub fn Schedule.refusal(self, setting: RowLimit) -> Refusal? {
   claim (result == :order) == any other: RowLimit { @has(other) and clash(other, setting) }
 
-  // The row would have this limit, the one from 0 and four more.
-  spec more = @later.count(other => other.row == setting.row and other.from != setting.from)
-  claim if result != :order { (result == :many) == (setting.from > 0 and more >= 4) }
+  spec kept = @of_row(setting.row).count(other => other.from != setting.from)
+  claim if result != :order { (result == :many) == (kept + 1 > 5) }
 
   others = @of_row(setting.row).filter(other => other.from != setting.from)
   if others.any(other => other.from < setting.from and not setting.limit.covers(other.limit))
@@ -135,7 +161,9 @@ pub fn Schedule.set(edit self, setting: RowLimit) {
   if setting.from == 0 {
     @from_zero.by_row[setting.row] = setting.limit
   } else {
+    prove @later.count(other => other.row == setting.row and other.from != setting.from) <= 3
     @remove(setting.row, setting.from)
+    prove @later.count(other => other.row == setting.row) <= 3
     @later.add(setting)
   }
 }
