@@ -3,11 +3,14 @@ import exec
 import net
 import server/listener
 
+pub const token: Literal = "0123456789abcdef0123456789abcdef"
+
 pub fn start_server(port: net.Port, limits: [exec.ResourceLimit] = []) -> exec.Child {
   program = Env.get("PROGRAM") else panic("PROGRAM isn't set")
   command = exec.any_program(program, ["--listen", "127.0.0.1:{port}"])
-  :started(server) = exec.start(command, exec.Start { output: :pipe, error: :inherit, limits })
-    else panic("the server didn't start")
+  tokens = exec.EnvVar { name: "ELECTRICIAN_TOKENS", value: "nikos:{token}" }
+  options = exec.Start { output: :pipe, error: :inherit, limits, settings: [tokens] }
+  :started(server) = exec.start(command, options) else panic("the server didn't start")
   if Exec.stream(server, :output)?.next() is none { panic("the server didn't start") }
   server
 }

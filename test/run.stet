@@ -1,6 +1,7 @@
-// Runs the built server at its worst: every lamp fails while 200 panels watch, and then the server
-// is killed. Its path is in PROGRAM, and a free port in PORT.
+// Runs the built server at its worst: each row has five limits, every lamp fails while 200 panels
+// watch, and then the server is killed. Its path is in PROGRAM, and a free port in PORT.
 import exec
+import net
 import settings
 import ./panels { Panel, start_server }
 
@@ -14,9 +15,21 @@ const rows: List<(Text, Int)> = [
   ("approach27", 30),
 ]
 
+// The last of each row's limits excuses all but one of its lamps.
+fn set_most_limits(port: net.Port) {
+  var electrician = Panel(port)
+  electrician.ask("SIGNIN {panels.token}", "OK")
+  for (row, lamps) in rows {
+    for level in 1..=4 {
+      electrician.ask("LIMIT {row} {lamps - 5 + level} {lamps} FROM {2_500 * level - 1}", "OK")
+    }
+  }
+}
+
 fn main() {
   port = settings.port("PORT") else panic("PORT isn't set")
   first = start_server(port)
+  set_most_limits(port)
   var watchers = List<Panel>()
   for _ in 0..200 {
     var watcher = Panel(port)
@@ -37,6 +50,13 @@ fn main() {
   _ = exec.stop(first, :kill, 10s)
   second = start_server(port)
   var electrician = Panel(port)
+
+  electrician.ask("LIMITS", "OK 35")
+  for _ in 0..35 { _ = electrician.read() }
+
+  // In the best weather, each of the six rows needs one lamp.
+  electrician.ask("REPAIRS 09 AT {Int.max_value()}", "OK 6")
+  for _ in 0..6 { _ = electrician.read() }
 
   // Runway 09 has 175 lamps, and the limits let 22 of them stay dark.
   electrician.ask("REPAIRS 09", "OK 153")
