@@ -1,13 +1,13 @@
 # Island Airfield Lighting
 
-A TCP server that plays a runway's lighting regulators and lamps for a tower panel. Callers select the landing direction, report the visibility, and fail lamps or power supplies. The server ramps the circuits, judges the dark lamps against your limits, warns before the runway closes, and lists the repairs that would reopen it.
+A TCP server that plays a runway's lighting regulators and lamps for a tower panel. Callers select the landing direction, report the visibility, and fail lamps or power supplies. The server ramps the circuits, judges the dark lamps against your limits for that visibility, warns before the runway closes, and lists the repairs that would reopen it.
 
 ## Running it
 
     stet build
     ELECTRICIAN_TOKENS=nikos:put-a-long-random-token-here tmp/main --listen 127.0.0.1:9000 --data data
 
-Everything is saved in the `--data` folder. If that's missing or empty, the server starts a new airfield with no tags. So after the first run, set `DATA_THERE=1`, and it refuses to start instead.
+Everything is saved in the `--data` folder. If that's missing or empty, the server starts a new airfield with no tags. So after the first run, set `DATA_THERE=1`, and it refuses to start instead. Data from a version with one limit to a row still opens, and those limits start from 0. That version can't open the data once this one has saved a change, so keep a copy if you may go back.
 
 Tags and limits need the token. With no token set, nobody can change a limit, hang a tag or take one off. Anyone who can reach the port can do all the rest, and nothing is encrypted, so keep it on a network that you trust.
 
@@ -22,7 +22,7 @@ Connect with any line-based client, such as `nc 127.0.0.1 9000`. The lines marke
     > FAIL LAMP north 8
     OK
     > STATUS
-    OK runway=09 state=unusable visibility=1200 brightness=4 09=unusable 27=unusable dark=2
+    OK runway=09 state=unusable visibility=1200 brightness=4 09=unusable 27=unusable dark=2 min09=none min27=none
     > REPAIRS 09
     OK 1
     REPAIR LAMP north 8
@@ -54,24 +54,33 @@ A request is one line. The reply is `OK`, `OK …` or `ERR word`, and a listing 
 | `VISIBILITY meters` | Reports the visibility |
 | `FAIL part`, `REPAIR part` | The part is `LAMP north 7`, `REGULATOR north a` or `SUPPLY a` |
 | `LIMIT row total together` | Sets how many of the row's lamps may be dark in all, and how many next to each other. `total` has to be less than the row's number of lamps, and `together` may equal it. For the electrician only |
+| `LIMIT row total together FROM meters` | The same, for a limit that starts at that visibility, from 0 to 9999. It replaces any that the row has from exactly there. Plain `LIMIT` means `FROM 0` |
+| `UNLIMIT row FROM meters` | Removes that limit, if there is one. `meters` is 1 to 9999, so every row keeps a limit from 0. For the electrician only |
 | `SIGNIN token` | Makes this connection the electrician's |
 | `TAG row a`, `UNTAG row a` | Hangs a maintenance tag on a circuit, or takes it off. For the electrician only |
 | `STATUS` | One line, as above |
 | `WATCH` | From now on, also sends `EVENT` and the status line: at once, and whenever it changes |
 | `ROWS` | Lists each row, as in `north marginal dark=1/4 together=1/1 critical=6,8` |
+| `LIMITS` | Lists each row's limits by rising `FROM`, as in `north from=1500 total=16 together=1 applies=no` |
 | `CIRCUITS` | Lists each circuit, as in `north a step=2 target=4 supply=ok regulator=ok tagged=no` |
 | `LAMPS row` | Lists each lamp as `lit`, `off`, `unpowered` or `failed`, with its circuit, and its place in meters from threshold 09 |
 | `REPAIRS 09`, `REPAIRS 27` | Lists the jobs that would make that direction usable, each as the command that reports it done |
+| `ROWS AT meters`, `REPAIRS 09 AT meters`, `REPAIRS 27 AT meters` | Answers as if that visibility had just been reported, and changes nothing |
+
+A row is judged by its limit with the greatest `FROM` that isn't above the reported visibility, from the moment that a report is accepted. The first limits are from 0.
 
 In the status line, `state` is for the tower, and is about the selected direction: `off`, `ramping`, `usable` or `unusable`. After `SELECT off`, it's `ramping` until the lights are out. `09` and `27` are for the electrician, and are judged even with the lights off: `usable`, `marginal` or `unusable`. Marginal is still usable, but one more failed lamp could end that. `ROWS` names those lamps as `critical`.
 
-The errors are `args` (the wrong words), `range` (a bad number), `missing` (no such row, lamp, circuit or direction) and `denied` (not signed in). A badly formed line gets its own error before `denied`. Those leave the connection open, and these close it: `unknown` (no such command), `token` (a wrong one), `long` (a line over 1,024 bytes), `full` (too many callers) and `down`. After `down` or no reply, a change may or may not have been saved, and it's safe to send it again. But an `UNTAG` that's sent again also takes off a tag that someone has hung in the meantime.
+`min09` and `min27` say how far the weather can fall. Each is the least visibility at which that direction would be usable or marginal with today's dark lamps, or `none` if there isn't one. They don't depend on the reported visibility, or on whether the lights are on.
+
+The errors are `args` (the wrong words), `range` (a bad number), `missing` (no such row, lamp, circuit or direction), `denied` (not signed in), `order` (the row would have a smaller `total` or `together` at a better visibility than at a worse one) and `many` (the row would have more than five limits, counting the one from 0). A badly formed line gets its own error first, then `denied`, then `order`, then `many`. Those leave the connection open, and these close it: `unknown` (no such command), `token` (a wrong one), `long` (a line over 1,024 bytes), `full` (too many callers) and `down`. After `down` or no reply, a change may or may not have been saved, and it's safe to send it again. But an `UNTAG` that's sent again also takes off a tag that someone has hung in the meantime.
 
 ## Before you rely on it
 
+- **Anyone may report the visibility, and a report never expires.** So a wrong or stale report keeps your easier limits applying, even through a restart, and the tower can be told `usable` in fog. A report only chooses among your limits, and doesn't count as changing one.
 - **Each row is judged alone,** by its own limits, and there's no limit on the airfield as a whole. Neighbors are the lamps that follow one another on the ground along one row. An edge lamp and a threshold lamp give a pilot different signals, so they aren't neighbors, even at a corner. `threshold09 12` and `north 1` stand 2 m apart, and the runway stays open with both failed.
 - **There is one electrician.** Several tokens are all that one person's, and any of them takes off any tag. So never give a token to a second person who works on the circuits: one's `UNTAG` would let a circuit go live under the other.
-- **`marginal` warns of lamps only,** and not of a regulator, a supply or a tag. Under the first limits, any one of those takes a direction straight from `usable` to `unusable`.
+- **`marginal` warns of lamps only,** and not of a regulator, a supply or a tag. Under the first limits, any one of those takes a direction straight from `usable` to `unusable`. Nor does it warn of falling visibility, so watch `min09` and `min27` for that.
 - **Changing a different lamp can sometimes spare another job, even an `UNTAG`.** A tag doesn't decide which lamps are changed: they're chosen first, as if every circuit worked. With `LIMIT north 16 1`, `north a` tagged and lamps 8 and 9 failed, the list is `REPAIR LAMP north 9` and `UNTAG north a`, though changing lamp 8 would do alone.
 - **A circuit isn't safe to work on until its `TAG` has been answered `OK`.** While nothing can be saved, the lights obey nothing: a tag can't kill a circuit, the tower can't switch the lights, and ramps wait. Changes get `ERR down`, or no reply if the disk hangs, and watchers aren't told of the trouble.
 - **Places on a full server go to whoever came first.** A caller that has sent a line keeps its place however long it's quiet, so enough quiet callers can keep out the tower and the electrician: 448, with 1,024 file descriptors. That's one more reason for a trusted network.
@@ -85,33 +94,40 @@ The errors are `args` (the wrong words), `range` (a bad number), `missing` (no s
 - No command turns a circuit up. Each beat of the ramp moves every circuit one step toward its target, except that an approach waits until the opposite one is off. From any state, ten beats with no command between them are enough.
 
 **The commands**
-- `SELECT`, `VISIBILITY` and `LIMIT` change just their own setting. `FAIL` and `TAG` record just that failure or tag, and kill just the circuits that it cuts off. `REPAIR` clears just that failure.
+- `SELECT`, `VISIBILITY`, `LIMIT` and `UNLIMIT` change just their own setting. `FAIL` and `TAG` record just that failure or tag, and kill just the circuits that it cuts off. `REPAIR` clears just that failure.
 - Nothing that a caller can send without signing in changes a limit.
 - A change gets `OK` only after the store has accepted it.
 - Nobody becomes the electrician unless Stet's token check has accepted their token.
 
-**The judgments**
+**The limits**
+- Every row has a limit from 0, and five at most. None is stricter than one for worse weather.
+- The electrician's `LIMIT` is refused exactly when it would break one of those rules, and then changes nothing.
+- The limit that applies is the one with the greatest `FROM` that isn't above the visibility.
+- Better visibility never closes a direction, whatever limits were set or removed.
+- A direction is unusable exactly when its least visibility is `none`, or the reported visibility is below it.
+
+**The judgments,** at every visibility
 - A row is called unusable exactly when it's over one of its limits, and a direction exactly when a row that it needs is. Each dark lamp counts once, and neighbors are the lamps next to each other along one row, whichever circuits feed them. Lamps in different rows are never neighbors, however close they stand.
 - A row that's wholly dark is unusable, and so is each direction that needs it, whatever limits were set or saved. When the tower is told `usable`, each row that it needs has a lamp alight.
 - Otherwise, a row or a direction is called marginal exactly when one more failed lamp could close it. A row's critical lamps are just those that would.
 - The tower is told `usable` exactly when its direction is within the limits and every circuit is at its target, and `off` exactly when no direction is selected and every circuit is dead.
 
-**The repairs**
+**The repairs,** at every visibility
 - Doing the listed repairs brings the direction within its limits, and skipping any one of them doesn't.
 - No other way to do that changes fewer lamps. No job is listed twice, and tags come last.
 - An `UNTAG` is listed only if the direction would stay unusable with that tag left on, every other listed job done, and every regulator and supply mended as well.
 
 ### Where the proofs stop
 
-`usable` means only that the dark lamps are within your limits, which the electrician can raise until they excuse all but one lamp in each row.
+`usable` means only that the dark lamps are within your limits, which the electrician can raise until they excuse all but one lamp in each row. Repairs are for one visibility, and may not be enough for a worse one.
 
-The proofs are about the state and the judgments, from a request that has been parsed to an answer that has yet to be worded. They take the layout, the first limits and the brightness bands as given, and assume that Stet's store and token check work as they say. The interlock, and that a circuit that's cut off is dead, are also checked at run time on the state that's read from disk.
+The proofs are about the state and the judgments, from a request that has been parsed to an answer that has yet to be worded. They take the layout, the first limits and the brightness bands as given, and assume that Stet's store and token check work as they say. The interlock, that a circuit that's cut off is dead, and the order and number of each row's limits are also checked at run time on the state that's read from disk.
 
 ### What's only tested
 
-- **The protocol:** reading commands, handing each to the store, the wording of replies, the status line's `dark` total, and the half-second beat. Drawn runs of commands and restarts are checked against a plain model in src/model.tests, which shares no code with the server.
+- **The protocol:** reading commands, handing each to the store, handing the right visibility's limits to `09`, `27`, `ROWS`, `LIMITS` and `REPAIRS` (with or without `AT`), the wording of replies and errors, the status line's `dark` total, and the half-second beat. Drawn runs of commands and restarts are checked against a plain model in src/model.tests, which shares no code with the server.
 - **Signing in:** reading the tokens, that a right one is accepted, and that one token can take off another's tag.
-- **Restarts:** a confirmed tag, untag, limit, failure or repair survives crashes, power failures and disk faults.
-- **Older data:** what an earlier version saved still opens, and a saved total of a whole row counts as one less. test/old_data has such data.
+- **Restarts:** a confirmed tag, untag, limit, removal of a limit, failure or repair survives crashes, power failures and disk faults.
+- **Older data:** what an earlier version saved still opens, and a saved total of a whole row counts as one less. test/old_data and test/single_limit_data have such data.
 - **Events:** a watcher hears of each change of status, even while its own commands wait for the disk. One that stops reading holds nobody up, and no event splits a listing.
-- **Connections:** callers acting at once, the limits on a line's length and time, and shutdown. The scripts in test/ run the built server with 200 watchers, and until it's full.
+- **Connections:** callers acting at once, the limits on a line's length and time, and shutdown. The scripts in test/ run the built server with 200 watchers and 35 limits, and until it's full.
