@@ -979,11 +979,13 @@ fn one_of(names: Set<Text>, pick: Size) -> Text? {
   if names.is_empty() { none } else { names.keys()[pick % names.size] }
 }
 
-// Each report is first asked about as a forecast, which has to come true.
+// Each report is first asked about as a forecast, which has to come true. It's all one call, since
+// a second would run into the next beat.
 fn report_in_both(edit plain: Model, meters: Int) {
   queries: List<Text> = ["ROWS", "REPAIRS 09", "REPAIRS 27"]
-  foretold = call(queries.map(query => "{query} AT {meters}"))
-  expect call(["VISIBILITY {meters}"] + queries) == ["OK"] + foretold
+  lines = call(queries.map(query => "{query} AT {meters}") + ["VISIBILITY {meters}"] + queries)
+  foretold = copy lines[..lines.size / 2]
+  expect foretold[0] == "OK 7" and lines == foretold + ["OK"] + foretold
   plain.visibility = meters
 }
 
