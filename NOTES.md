@@ -1,11 +1,11 @@
 # Notes
 
 ## Open questions about the spec
-None.
+**What should an inspection of one approach do while the opposite direction is selected?** The ticket gives the row step 5 "whatever the tower has selected", but `SELECT 09` with `INSPECT approach27` would break rule 1. For now the tower wins, whichever came first: both commands get `OK` and the inspection stays on, but its row's target is 0 until the tower selects `27` or `off`. That holds even if `approach09` is wholly cut off, since a lit runway with only its far approach on would invite a plane to the wrong end. Would you rather have the `INSPECT` refused, or ended by the `SELECT`?
 
 ## What must always hold
 1. The approach lights for opposite directions are never on together, not even while one set fades.
-2. A circuit that's tagged stays dead until the electrician takes the tag off, whatever the tower does, and through a restart.
+2. A circuit that's tagged stays dead until the electrician takes the tag off, whatever the tower does, and through an inspection or a restart.
 3. The runway is called usable exactly when its dark lamps are within the limits of mine that apply at the reported visibility. Neighbors go by position on the ground along each row, and each dark lamp counts once.
 4. If I do the repairs that are listed, the runway is usable again, and none of them was needless.
 5. Worse visibility never gets dimmer lights, and a circuit ramps one step at a time.
@@ -17,6 +17,9 @@ None.
 11. A direction is unusable exactly when its least visibility is `none`, or the reported visibility is below it.
 12. Rules 4, 6, 7 and 9 hold at every visibility.
 13. Every row has a limit from 0, and at most five in all. Neither `total` nor `together` is ever smaller at a better visibility than at a worse one.
+14. An inspection never changes `09`, `27`, `dark`, the least visibilities, `ROWS` or `REPAIRS`.
+15. The tower is never told `off` while a lamp is alight.
+16. Nothing that a caller can send without signing in starts, moves or ends an inspection.
 
 ## Other rules
 - A new airfield has its lights off, and takes the visibility as 0 until the first report. A report never expires.
@@ -26,6 +29,8 @@ None.
 - A tag, or a failed regulator or supply, cuts a live circuit at once, even if that closes the runway. When it's cleared, the circuit ramps up from 0.
 - A command that's already in effect, such as failing a failed lamp, is answered `OK`.
 - `state` is `ramping` while any circuit is off its target, even if it's only dimming. `unusable` comes before `ramping`.
+- Rule 15 is about `state`. `runway=off` only says that no direction is selected.
+- A row may be inspected even if both of its circuits are cut off. With no direction selected, `state` is then `inspecting`, though nothing is alight.
 - `dark` in the status line counts the whole airfield, with both approaches.
 - The repairs change as few lamps as possible, even if that means more work on regulators, supplies or tags. After that they spare tags, even if that means mending more regulators and supplies. They reach the limits and no further, so the direction may be left marginal. Tags are listed last.
 - After a restart, each circuit carries on from its saved step.
