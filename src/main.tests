@@ -375,6 +375,24 @@ test "data that has one limit to a row still opens" {
   })
 }
 
+// The last version without inspections saved these after LIMIT north 16 1 FROM 1500,
+// VISIBILITY 2000 and SELECT 27. Its log has been cut off in the same way.
+const no_inspection_start: [u8] = embed "../test/no_inspection_data/state.0"
+const no_inspection_log: [u8] = embed "../test/no_inspection_data/state.1"
+const no_inspection_end: [u8] = embed "../test/no_inspection_data/state.end"
+
+test "data from before inspections opens with none" {
+  with_data(no_inspection_start, no_inspection_log, no_inspection_end, () => {
+    expect limits_of("tower", "north", in_all: 8) == [
+      "north from=0 total=4 together=1 applies=no",
+      "north from=1500 total=16 together=1 applies=yes",
+    ]
+    expect send("tower", "STATUS")
+      == "OK runway=27 state=usable visibility=2000 brightness=3 09=usable 27=usable dark=0"
+        + " min09=0 min27=0"
+  })
+}
+
 // ## Limits for better weather
 
 test "a dead circuit is allowed from its limit's start, and closes the runway a meter below it" {

@@ -1,0 +1,2 @@
+
+3059351861 2818 10 2 1770
