@@ -15,7 +15,8 @@ pub type Airfield {
   pub readonly visibility: Visibility = 0,    // Assume the worst until the first report.
   pub readonly outages: Set<Outage> = Set(),
   pub readonly limits: Schedule = Schedule(),
-  steps: Map<Circuit, Step> = Map(),  // A circuit that isn't here is at 0.
+  steps: Map<Circuit, Step> = Map(),    // A circuit that isn't here is at 0.
+  pub readonly inspected: Row? = none,  // The row that the electrician has asked to have lit.
 }
   // **The interlock.** The approach lights for opposite directions are never on together.
   claim (every circuit, step in @steps { circuit.row is not :approach09 or step == 0 })
@@ -75,6 +76,11 @@ pub fn Airfield.current_limits(self) -> Limits {
 
   @limits.at(@visibility)
 }
+
+// ## Inspections
+
+// With none, the inspection ends.
+pub fn Airfield.inspect(edit self, _by: Electrician, row: Row?) { @inspected = row }
 
 // ## Outages
 
@@ -148,31 +154,44 @@ pub fn Airfield.brightness(self) -> Step { brightness.step_for(@visibility) }
 
 pub fn Airfield.step(self, circuit: Circuit) -> Step { @steps.get(circuit) else 0 }
 
-// A circuit is wanted if the selected direction needs it and nothing has cut it off.
+// A circuit is wanted if nothing has cut it off and the selected direction needs it. With no
+// direction selected, only the inspected row is needed.
 spec fn Airfield.wants(self, circuit: Circuit) -> Bool {
-  @direction is some(direction)
-    and circuit.row != far_approach(direction)
-    and every outage in @outages { not cuts(outage, circuit) }
+  is_needed = match @direction {
+    some(direction) => circuit.row != far_approach(direction)
+    none => @inspected == circuit.row
+  }
+
+  is_needed and every outage in @outages { not cuts(outage, circuit) }
 }
 
-// Each wanted circuit is at the step for the visibility, and all the others are off.
+spec fn Airfield.wanted_step(self, circuit: Circuit) -> Step {
+  if not @wants(circuit) { return 0 }
+  if @inspected == circuit.row { 5 } else { brightness.step_for(@visibility) }
+}
+
 spec fn Airfield.is_settled(self) -> Bool {
-  every circuit: Circuit {
-    @step(circuit) == if @wants(circuit) { brightness.step_for(@visibility) } else { 0 }
-  }
+  every circuit: Circuit { @step(circuit) == @wanted_step(circuit) }
 }
 
 // The step at which a circuit will settle.
 pub fn Airfield.target(self, circuit: Circuit) -> Step {
-  claim result == if @wants(circuit) { brightness.step_for(@visibility) } else { 0 }
+  claim result == @wanted_step(circuit)
 
-  // No light invites a plane to a runway that's switched off, or to its wrong end.
-  claim if @direction is none { result == 0 }
-  claim if circuit.row is :approach09 and @direction != :eastbound { result == 0 }
-  claim if circuit.row is :approach27 and @direction != :westbound { result == 0 }
+  // On a runway that's switched off, only the inspected row is lit.
+  claim if @direction is none and @inspected != circuit.row { result == 0 }
 
-  direction = @direction else return 0
-  if circuit.row.serves(direction) and can_energize(@outages, circuit) { @brightness() } else { 0 }
+  // No light invites a plane to the wrong end, not even for an inspection.
+  claim if circuit.row is :approach09 and @direction == :westbound { result == 0 }
+  claim if circuit.row is :approach27 and @direction == :eastbound { result == 0 }
+
+  // These two outrank an inspection. If the far approach had a target, the interlock could keep the
+  // tower's own approach waiting forever.
+  if not can_energize(@outages, circuit) { return 0 }
+  if @direction is some(direction) and not circuit.row.serves(direction) { return 0 }
+
+  if @inspected == circuit.row { return brightness.inspection_step }
+  if @direction is none { 0 } else { @brightness() }
 }
 
 pub fn Airfield.is_steady(self) -> Bool {
@@ -266,19 +285,24 @@ spec fn Airfield.shows_light(self, row: Row) -> Bool {
 }
 
 // What the tower is told about the direction that it has selected.
-pub type Verdict = off | ramping | usable | unusable
+pub type Verdict = off | inspecting | ramping | usable | unusable
 
 pub fn Airfield.verdict(self) -> Verdict {
-  // The lights are called off exactly when they're switched off and every circuit is dead.
-  claim (result is :off) == (@direction is none and every circuit: Circuit { @step(circuit) == 0 })
-  claim if @direction is none { result is :off | :ramping }
+  // The lights are called off exactly when nobody has asked for any and every circuit is dead.
+  claim (result is :off)
+    == (@direction is none
+      and @inspected is none
+      and every circuit: Circuit { @step(circuit) == 0 })
+
+  claim (result is :inspecting) == (@direction is none and @inspected is not none and @is_settled())
+  claim if @direction is none { result is :off | :inspecting | :ramping }
 
   claim if @direction is some(direction) {
     (result is :unusable) == not usability.allows_landing(@outages, @current_limits(), direction)
   }
 
-  // No plane is cleared until every circuit that the judgment counted on is at full strength for
-  // the visibility, and the far approach is off. Nor is one kept waiting after that.
+  // No plane is cleared until every circuit that the judgment counted on is at its target, and
+  // the far approach is off. Nor is one kept waiting after that.
   claim if @direction is some(direction) {
     (result is :usable)
       == (usability.allows_landing(@outages, @current_limits(), direction) and @is_settled())
@@ -300,7 +324,8 @@ pub fn Airfield.verdict(self) -> Verdict {
   }
 
   if not @is_steady() { return :ramping }
-  if @direction is none { :off } else { :usable }
+  if @direction is not none { return :usable }
+  if @inspected is none { :off } else { :inspecting }
 }
 
 proof fn settled_row_shows_light(airfield: Airfield, direction: Direction, row: Row) {

@@ -19,6 +19,42 @@ test "a change of direction fades one approach out before the other starts" {
   expect airfield.is_steady()
 }
 
+test "an inspected approach and the opposite one take turns, whoever asks for the opposite one" {
+  var airfield = Airfield()
+  airfield.inspect(sign_in.signed_in(), :approach09)
+  for _ in 0..5 { airfield.ramp() }
+  expect airfield.verdict() is :inspecting
+
+  is_tower = each(true, false)
+  if is_tower {
+    airfield.select(:westbound)
+  } else {
+    airfield.inspect(sign_in.signed_in(), :approach27)
+  }
+
+  for beat in 1..=10 {
+    expect airfield.verdict() is :ramping
+    airfield.ramp()
+    expect airfield.row_step(:approach09) == max(5 - beat, 0)
+    expect airfield.row_step(:approach27) == max(beat - 5, 0)
+  }
+
+  expect airfield.verdict() == if is_tower { :usable } else { :inspecting }
+}
+
+test "an inspection leaves a tagged circuit dead" {
+  var airfield = Airfield()
+  airfield.tag(sign_in.signed_in(), Circuit { row: :north, supply: :a })
+  airfield.inspect(sign_in.signed_in(), :north)
+  for beat in 1..=5 {
+    airfield.ramp()
+    expect airfield.step(Circuit { row: :north, supply: :a }) == 0
+    expect airfield.step(Circuit { row: :north, supply: :b }) == beat
+  }
+
+  expect airfield.verdict() is :inspecting
+}
+
 test "from any state, the circuits settle in ten steps" (start: Airfield) {
   var airfield = copy start
   for _ in 0..10 { airfield.ramp() }

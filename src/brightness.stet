@@ -7,6 +7,9 @@ pub type Step = Int where 0 <= it <= 5
 // In meters.
 pub type Visibility = Int where it >= 0
 
+// A row is inspected at full brightness, in any weather.
+pub const inspection_step: Step = 5
+
 pub table step_for(visibility: Visibility) -> Step {
   0..=799       => 5
   800..=1_499   => 4
