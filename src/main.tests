@@ -794,7 +794,187 @@ test "whatever fails, a tag that was confirmed keeps its circuit dead" {
   })
 }
 
+// ## Inspections
+
+// Checks that both circuits of each row have settled at its step, in the order of Row.all.
+fn check_settled(row_steps: [Int; 7]) {
+  listing = send("status", "CIRCUITS")
+  for circuit in layout.all_circuits() {
+    step = row_steps[Int(circuit.row)]
+    expect listing.contains("{circuit.row.name} {circuit.supply.name} step={step} target={step} ")
+  }
+}
+
+// Checks that a row goes through these steps, and that the state is `ramping` until the last.
+fn check_ramp(row: Str, expected: [Int]) {
+  pairs = expected.map(step => "{step} {step}")
+  var seen = List.filled_by(30, _ => {
+    replies = send("status", "STATUS\nCIRCUITS")
+    expect replies.contains(" state=ramping ") == (steps_in(replies, row) != pairs.last())
+    steps_in(replies, row)
+  })
+
+  seen.dedup()
+  expect seen.last_items(pairs.size) == pairs
+}
+
+test "an inspection ramps one row up, and the lights aren't called off until it's out again" {
+  with_server(() => {
+    command("electrician", ["SIGNIN {token}", "INSPECT north"])
+    check_ramp("north", [1, 2, 3, 4, 5])
+    check_settled([0, 0, 5, 0, 0, 0, 0])
+    expect send("tower", "STATUS")
+      == "OK runway=off state=inspecting visibility=0 brightness=5 09=usable 27=usable dark=0"
+        + " min09=0 min27=0 inspect=north"
+
+    command("electrician", ["INSPECT off", "INSPECT off"])
+    check_ramp("north", [4, 3, 2, 1, 0])
+    expect send("tower", "STATUS")
+      == "OK runway=off state=off visibility=0 brightness=5 09=usable 27=usable dark=0"
+        + " min09=0 min27=0"
+  })
+}
+
+test "the other rows follow the tower, and so does the inspected one once it's released" {
+  with_server(() => {
+    command("electrician", ["SIGNIN {token}", "VISIBILITY 6000", "SELECT 09", "INSPECT center"])
+    check_ramp("center", [2, 3, 4, 5])
+    check_settled([1, 1, 1, 5, 1, 1, 0])
+    expect send("tower", "STATUS")
+      == "OK runway=09 state=usable visibility=6000 brightness=1 09=usable 27=usable dark=0"
+        + " min09=0 min27=0 inspect=center"
+
+    command("tower", ["VISIBILITY 2000"])
+    wait(3s)
+    check_settled([3, 3, 3, 5, 3, 3, 0])
+
+    command("electrician", ["INSPECT off"])
+    wait(3s)
+    check_settled([3, 3, 3, 3, 3, 3, 0])
+  })
+}
+
+test "an inspection outlasts SELECT off, and a watcher hears when another replaces it" {
+  with_server(() => {
+    command("electrician", ["SIGNIN {token}", "SELECT 27", "INSPECT north", "SELECT off"])
+    wait(3s)
+    check_settled([0, 0, 5, 0, 0, 0, 0])
+    expect status("state") == "inspecting"
+
+    _ = send("watcher", "WATCH")
+    command("electrician", ["INSPECT north"])
+    expect events("watcher") == []
+
+    command("electrician", ["INSPECT south"])
+    wait(3s)
+    check_settled([0, 0, 0, 0, 5, 0, 0])
+    expect events("watcher") == [
+      "EVENT runway=off state=ramping visibility=0 brightness=5 09=usable 27=usable dark=0"
+        + " min09=0 min27=0 inspect=south",
+      "EVENT runway=off state=inspecting visibility=0 brightness=5 09=usable 27=usable dark=0"
+        + " min09=0 min27=0 inspect=south",
+    ]
+  })
+}
+
+test "LAMPS shows an inspected row lit, but for its failed lamp" {
+  with_server(() => {
+    command("tower", ["VISIBILITY 9000", "FAIL LAMP approach27 3"])
+    command("electrician", ["SIGNIN {token}", "INSPECT approach27"])
+    wait(3s)
+    listing = send("tower", "LAMPS approach27")
+    expect listing.contains("approach27 3 failed ") and listing.count(" lit ") == 29
+    expect send("tower", "STATUS")
+      == "OK runway=off state=inspecting visibility=9000 brightness=1 09=usable 27=marginal dark=1"
+        + " min09=0 min27=0 inspect=approach27"
+  })
+}
+
+test "an inspected circuit with a failed regulator stays dead, and ramps up once it's repaired" {
+  with_server(() => {
+    command("electrician", ["SIGNIN {token}", "FAIL REGULATOR south b", "INSPECT south"])
+    wait(3s)
+    listing = send("tower", "CIRCUITS")
+    expect listing.contains("south a step=5 target=5 ")
+    expect listing.contains("south b step=0 target=0 ")
+    expect send("tower", "STATUS")
+      == "OK runway=off state=inspecting visibility=0 brightness=5 09=unusable 27=unusable dark=15"
+        + " min09=none min27=none inspect=south"
+    expect send("tower", "REPAIRS 09") == "OK 1\nREPAIR REGULATOR south b"
+
+    command("electrician", ["REPAIR REGULATOR south b"])
+    var seen = List.filled_by(30, _ => steps("south"))
+    seen.dedup()
+    expect seen.last_items(5) == ["5 1", "5 2", "5 3", "5 4", "5 5"]
+  })
+}
+
+test "an inspection needs the sign-in, and a badly formed one gets its own error first" {
+  with_server(() => {
+    for (request, reply) in [
+      ("INSPECT north", "ERR denied"),
+      ("INSPECT off", "ERR denied"),
+      ("INSPECT nowhere", "ERR missing"),
+      ("INSPECT", "ERR args"),
+      ("INSPECT north a", "ERR args"),
+    ] {
+      received = write_bytes("caller", "{request}\n", 1s)
+      expect received.bytes() == "{reply}\n" and not received.is_closed()
+    }
+
+    expect status("state") == "off" and not send("caller", "STATUS").contains("inspect")
+  })
+}
+
+test "an inspection outlasts its connection and a restart" {
+  with_server(() => {
+    command("electrician", ["SIGNIN {token}", "INSPECT threshold09"])
+    close("electrician")
+    send_sigterm()
+    start([])
+    wait(3s)
+    check_settled([0, 5, 0, 0, 0, 0, 0])
+    expect status("state") == "inspecting"
+    expect send("after", "STATUS").ends_with(" inspect=threshold09")
+  })
+}
+
+test "the tower wins a race with an inspection of the far approach, which is lit after it" {
+  with_server(() => {
+    command("electrician", ["SIGNIN {token}", "VISIBILITY 2000"])
+    simulate(only: [], () => {
+      _ = tasks.all(
+        () => command("electrician", ["INSPECT approach27"]),
+        () => command("tower", ["SELECT 09"]),
+      )
+    })
+
+    wait(3s)
+    check_settled([3, 3, 3, 3, 3, 3, 0])
+    expect status("state") == "usable" and status("inspect") == "approach27"
+
+    command("tower", ["SELECT off"])
+    for _ in 0..45 {
+      listing = send("status", "CIRCUITS")
+      expect steps_in(listing, "approach09") == "0 0" or steps_in(listing, "approach27") == "0 0"
+    }
+
+    check_settled([0, 0, 0, 0, 0, 0, 5])
+  })
+}
+
 // ## Restarts
+
+test "whatever fails, an inspection that was confirmed is kept, and so is its end" {
+  (request, inspected) = each(("INSPECT south", "south"), ("INSPECT off", ""))
+  with_server(() => {
+    command("electrician", ["SIGNIN {token}", "INSPECT north"])
+    reply = simulate(() => send("electrician", request))
+    power_loss()
+    start([])
+    expect status("inspect") == inspected or (reply != "OK" and status("inspect") == "north")
+  })
+}
 
 // Everything that the electrician can see of the airfield, with the lights off.
 fn survey(connection: Str) -> Text { send(connection, "ROWS\nLIMITS\nCIRCUITS") }

@@ -16,6 +16,7 @@ pub type Request =
   | untag(Circuit)
   | set_limit(RowLimit)
   | remove_limit(Row, LaterStart)
+  | inspect(Row?)
 
 // With a forecast, the answer is for that visibility and not the reported one.
 pub type Query =
@@ -68,6 +69,8 @@ pub fn parse(line: [u8]) -> Request fails ParseError {
     ["SIGNIN", token] => :sign_in(token)
     ["TAG", row, supply] => :tag(parse_circuit(row, supply))
     ["UNTAG", row, supply] => :untag(parse_circuit(row, supply))
+    ["INSPECT", "off"] => :inspect(none)
+    ["INSPECT", row] => :inspect(parse_row(row))
     [word, ..] if is_command(word) => fail ParseError.args
     else => fail ParseError.unknown
   }
@@ -75,7 +78,7 @@ pub fn parse(line: [u8]) -> Request fails ParseError {
 
 fn is_command(word: Str) -> Bool {
   word is "STATUS" | "ROWS" | "CIRCUITS" | "LAMPS" | "REPAIRS" | "SELECT" | "VISIBILITY" | "LIMIT"
-    | "LIMITS" | "UNLIMIT" | "SIGNIN" | "TAG" | "UNTAG" | "WATCH"
+    | "LIMITS" | "UNLIMIT" | "SIGNIN" | "TAG" | "UNTAG" | "WATCH" | "INSPECT"
 }
 
 fn parse_number(word: Str) -> Int { word.parse_digits(10) else fail ParseError.range }

@@ -40,6 +40,11 @@ expect parse("UNLIMIT north FROM {each(0, 10_000)}") fails :range
 expect parse("UNLIMIT nowhere FROM 0") fails :missing
 expect parse("UNLIMIT") fails :args
 
+expect parse("INSPECT north") == :inspect(:north)
+expect parse("INSPECT off") == :inspect(none)
+expect parse("INSPECT {each("nowhere", "OFF", "09")}") fails :missing
+expect parse("INSPECT {each("", "north a", "off north", "nowhere a")}") fails :args
+
 expect parse("ROWS AT 0") == :query(:rows(0))
 expect parse("REPAIRS 27 AT {Int.max_value()}") == :query(:repairs(:westbound, Int.max_value()))
 expect parse("{each("ROWS", "REPAIRS 09")} AT {each("-1", "99999999999999999999")}") fails :range

@@ -42,6 +42,7 @@ pub fn status(airfield: Airfield) -> Text {
   weather = "visibility={airfield.visibility} brightness={airfield.brightness()}"
   "runway={runway} state={airfield.verdict().name} {weather} {conditions.join(" ")} dark={dark} "
     + Direction.all.map(direction => minimum_field(airfield, direction)).join(" ")
+    + (airfield.inspected.map(row => " inspect={row.name}") else "")
 }
 
 fn minimum_field(airfield: Airfield, direction: Direction) -> Text {

@@ -4,7 +4,7 @@ import settings
 import server/auth_throttle
 import server/config
 
-// Only the right token gives one of these, and no tag or limit can change without one.
+// Only the right token gives one of these, and no tag, limit or inspection can change without one.
 pub check Electrician {}
 
 // If the variable isn't set, nobody can sign in.

@@ -86,10 +86,10 @@ fn Session.next_line(edit self, edit connection: listener.Connection) -> List<u8
 
 fn Session.respond(edit self, request: Request, socket: net.Conn, tokens: config.Tokens) -> Text {
   // A change is confirmed only once the store has accepted it, and other requests change nothing.
-  claim if request is :command(_) | :tag(_) | :untag(_) | :set_limit(_) | :remove_limit(_, _) {
-    if succeeds { state.change returned _ }
-  } else {
+  claim if request is :query(_) | :watch | :sign_in(_) {
     state.change never called
+  } else {
+    if succeeds { state.change returned _ }
   }
 
   // A tag comes off only when the electrician asks for that very one.
@@ -129,6 +129,10 @@ fn Session.respond(edit self, request: Request, socket: net.Conn, tokens: config
     :remove_limit(row, from) => {
       electrician = @electrician else fail Denial.denied
       state.change(airfield => airfield.remove_limit(electrician, row, from))
+    }
+    :inspect(row) => {
+      electrician = @electrician else fail Denial.denied
+      state.change(airfield => airfield.inspect(electrician, row))
     }
   }
 
