@@ -1144,6 +1144,7 @@ type Action =
   | tag(Caller, Row, Supply)
   | untag(Caller, Row, Supply)
   | untag_one(Caller, pick: Size)
+  | inspect(Caller, Row?)
   | restart(Stop)
 
 fn Part.words(self) -> Text {
@@ -1262,6 +1263,11 @@ fn act_on_both(edit plain: Model, action: Action) {
     :untag_one(caller, pick) => if one_of(plain.tagged, pick) is some(circuit) {
       untag_in_both(edit plain, caller, circuit)
     }
+    :inspect(caller, row) => {
+      name = row?.name else "off"
+      caller.ask("INSPECT {name}")
+      if caller is not :tower { plain.inspected = name }
+    }
     :restart(stop) => {
       match stop {
         :shutdown => send_sigterm()
@@ -1375,4 +1381,26 @@ test "through any run of limits, reports and failures on one row, the replies ar
     :limit(:all_but_one, 3, 7),
   ]
   check_run((opening + actions).map(action => action.on(row)))
+}
+
+// Nor do they often set an inspection against the tower or a tag. These keep to the approaches.
+type ApproachAction =
+  | select(Direction?)
+  | inspect(Direction?)
+  | tag(Direction, Supply)
+  | untag_one(pick: Size)
+
+fn approach(direction: Direction) -> Row {
+  if direction is :eastbound { :approach09 } else { :approach27 }
+}
+
+test "through any run of commands on the approaches, the replies are the model's" (
+  actions: [ApproachAction; 20],
+) {
+  check_run(actions[..].map(action => match action {
+    :select(direction) => Action.select(direction)
+    :inspect(direction) => Action.inspect(:nikos, direction.map(approach))
+    :tag(direction, supply) => Action.tag(:nikos, approach(direction), supply)
+    :untag_one(pick) => Action.untag_one(:nikos, pick)
+  }))
 }

@@ -57,6 +57,7 @@ pub data Model {
   // From a row and a visibility, to `total` and `together`.
   limits: Map<(Text, Int), (Int, Int)> = Map.of(rows, row => ((row.name, 0), (row.first_total, 1))),
   steps: Map<Text, Int> = Map(),
+  inspected: Text = "off",
 }
 
 fn Model.brightness(self) -> Int {
@@ -74,11 +75,10 @@ fn Model.step(self, row: Str, supply: Str) -> Int {
 }
 
 fn Model.target(self, row: Str, supply: Str) -> Int {
-  if @runway == "off" or row == far_end(@runway) or @is_cut(row, supply) {
-    0
-  } else {
-    @brightness()
-  }
+  for_tower = if @runway == "off" { 0 } else { @brightness() }
+  for_electrician = if row == @inspected { 5 } else { 0 }
+  is_wrong_end = @runway != "off" and row == far_end(@runway)
+  if is_wrong_end or @is_cut(row, supply) { 0 } else { max(for_tower, for_electrician) }
 }
 
 // Half a second passes.
@@ -183,15 +183,16 @@ pub fn Model.circuit_lines(self) -> List<Text> {
 pub fn Model.is_closed(self, runway: Str) -> Bool { worst_of(@row_lines(), runway) == "unusable" }
 
 fn Model.state(self) -> Str {
-  if @runway == "off" {
+  if @runway == "off" and @inspected == "off" {
     is_live = rows.any(row => @step(row.name, "a") + @step(row.name, "b") > 0)
     return if is_live { "ramping" } else { "off" }
   }
 
-  if @is_closed(@runway) { return "unusable" }
+  if @runway != "off" and @is_closed(@runway) { return "unusable" }
   is_steady =
     rows.all(row => ["a", "b"].all(supply => @step(row.name, supply) == @target(row.name, supply)))
-  if is_steady { "usable" } else { "ramping" }
+  if not is_steady { return "ramping" }
+  if @runway == "off" { "inspecting" } else { "usable" }
 }
 
 // The airfield once this visibility has been reported.
@@ -212,6 +213,7 @@ pub fn Model.status(self) -> Text {
     + " 09={worst_of(lines, "09")} 27={worst_of(lines, "27")}"
     + " dark={rows.sum(row => @picture(row).count("x"))}"
     + " min09={@least_visibility("09")} min27={@least_visibility("27")}"
+    + (if @inspected == "off" { "" } else { " inspect={@inspected}" })
 }
 
 // The airfield once every regulator and supply has been mended.
