@@ -31,6 +31,8 @@ pub type Airfield {
   }
   // Only `set_limit` and `remove_limit`, which take an Electrician, change a limit.
   claim every method except [set_limit, remove_limit] { identical(@limits, old @limits) }
+  // Only `inspect`, which takes an Electrician, starts, moves or ends an inspection.
+  claim every method except [inspect] { @inspected == old @inspected }
   // Only a ramp raises a circuit's step.
   claim every method except [ramp] {
     every circuit: Circuit { @step(circuit) <= (old self).step(circuit) }
@@ -80,15 +82,21 @@ pub fn Airfield.current_limits(self) -> Limits {
 // ## Inspections
 
 // With none, the inspection ends.
-pub fn Airfield.inspect(edit self, _by: Electrician, row: Row?) { @inspected = row }
+pub fn Airfield.inspect(edit self, _by: Electrician, row: Row?) {
+  // The outages, the limits and the visibility stay as they were, and the judgments go by those.
+  claim identical(self, Airfield { ..old self, inspected: row })
+
+  @inspected = row
+}
 
 // ## Outages
 
-// The direction, the visibility and the limits are as they were.
+// The direction, the visibility, the limits and the inspection are as they were.
 spec fn keeps_settings(before: Airfield, after: Airfield) -> Bool {
   after.direction == before.direction
     and after.visibility == before.visibility
     and identical(after.limits, before.limits)
+    and after.inspected == before.inspected
 }
 
 pub spec fn keeps_steps(before: Airfield, after: Airfield) -> Bool {
@@ -185,8 +193,11 @@ pub fn Airfield.target(self, circuit: Circuit) -> Step {
   claim if circuit.row is :approach09 and @direction == :westbound { result == 0 }
   claim if circuit.row is :approach27 and @direction == :eastbound { result == 0 }
 
-  // These two outrank an inspection. If the far approach had a target, the interlock could keep the
-  // tower's own approach waiting forever.
+  // An inspection never dims a circuit that the tower needs.
+  claim if @direction is not none and @wants(circuit) { result >= brightness.step_for(@visibility) }
+
+  // An outage and the selected direction both outrank an inspection. If the far approach had a
+  // target, the interlock could keep the tower's own approach waiting forever.
   if not can_energize(@outages, circuit) { return 0 }
   if @direction is some(direction) and not circuit.row.serves(direction) { return 0 }
 
@@ -296,6 +307,11 @@ pub fn Airfield.verdict(self) -> Verdict {
 
   claim (result is :inspecting) == (@direction is none and @inspected is not none and @is_settled())
   claim if @direction is none { result is :off | :inspecting | :ramping }
+
+  // The tower is never told `off` while a lamp is alight.
+  claim every row: Row {
+    if @shows_light(row) { result is not :off }
+  }
 
   claim if @direction is some(direction) {
     (result is :unusable) == not usability.allows_landing(@outages, @current_limits(), direction)

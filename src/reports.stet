@@ -111,3 +111,12 @@ fn job_line(job: Outage) -> Text {
     :tag(circuit) => "UNTAG {circuit.row.name} {circuit.supply.name}"
   }
 }
+
+// **An inspection changes no judgment.** These replies go by the outages, the limits and the
+// visibility alone, whichever row is inspected and whatever is lit.
+pub proof fn judgments_ignore_lights(before: Airfield, after: Airfield, query: Query) {
+  require identical(after.outages, before.outages), identical(after.limits, before.limits)
+  require after.visibility == before.visibility
+
+  claim if query is :rows(_) | :repairs(_, _) { answer(after, query) == answer(before, query) }
+}

@@ -106,6 +106,11 @@ fn Session.respond(edit self, request: Request, socket: net.Conn, tokens: config
     request == :remove_limit(row, from) and (old @electrician) is not none
   }
 
+  // An inspection starts, moves or ends only as the electrician asks.
+  claim before Airfield.inspect(_, _, row) {
+    request == :inspect(row) and (old @electrician) is not none
+  }
+
   // A new airfield would have no tags. The exception is for the store, and not for these closures.
   claim never uses Airfield.new except [state.change, state.current]
 
@@ -151,6 +156,7 @@ spec fn is_effect_of(command: Command, before: Airfield, after: Airfield) -> Boo
     and identical(after.outages, before.outages)
     and keeps_steps(before, after)
     and identical(after.limits, before.limits)
+    and after.inspected == before.inspected
 }
 
 fn obey(edit airfield: Airfield, command: Command) {
