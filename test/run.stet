@@ -1,5 +1,6 @@
-// Runs the built server at its worst: each row has five limits, every lamp fails while 200 panels
-// watch, and then the server is killed. Its path is in PROGRAM, and a free port in PORT.
+// Runs the built server at its worst: each row has five limits, every lamp fails and every row is
+// inspected while 200 panels watch, and then the server is killed. Its path is in PROGRAM, and a
+// free port in PORT.
 import exec
 import net
 import settings
@@ -26,6 +27,17 @@ fn set_most_limits(port: net.Port) {
   }
 }
 
+fn inspect_each_row(port: net.Port, edit watchers: List<Panel>) {
+  var electrician = Panel(port)
+  electrician.ask("SIGNIN {panels.token}", "OK")
+  for (row, _) in rows {
+    electrician.ask("INSPECT {row}", "OK")
+    for edit watcher in watchers {
+      while not watcher.read().ends_with("dark=205 min09=none min27=none inspect={row}") {}
+    }
+  }
+}
+
 fn main() {
   port = settings.port("PORT") else panic("PORT isn't set")
   first = start_server(port)
@@ -47,9 +59,12 @@ fn main() {
     while not watcher.read().ends_with("dark=205 min09=none min27=none") {}
   }
 
+  inspect_each_row(port, edit watchers)
   _ = exec.stop(first, :kill, 10s)
   second = start_server(port)
   var electrician = Panel(port)
+  status = electrician.send("STATUS")
+  if not status.ends_with(" inspect=approach27") { panic("the inspection was lost: {status}") }
 
   electrician.ask("LIMITS", "OK 35")
   for _ in 0..35 { _ = electrician.read() }
