@@ -1,15 +1,15 @@
 # Island Airfield Lighting
 
-A TCP server that plays a runway's lighting regulators and lamps for a tower panel. Callers select the landing direction, report the visibility, and fail lamps or power supplies. The server ramps the circuits, judges the dark lamps against your limits for that visibility, warns before the runway closes, and lists the repairs that would reopen it.
+A TCP server that plays a runway's lighting regulators and lamps for a tower panel. Callers select the landing direction, report the visibility, and fail lamps or power supplies. The server ramps the circuits, judges the dark lamps against your limits for that visibility, warns before the runway closes, and lists the repairs that would reopen it. You can also light one row by itself, to inspect its lamps.
 
 ## Running it
 
     stet build
     ELECTRICIAN_TOKENS=nikos:put-a-long-random-token-here tmp/main --listen 127.0.0.1:9000 --data data
 
-Everything is saved in the `--data` folder. If that's missing or empty, the server starts a new airfield with no tags. So after the first run, set `DATA_THERE=1`, and it refuses to start instead. Data from a version with one limit to a row still opens, and those limits start from 0. That version can't open the data once this one has saved a change, so keep a copy if you may go back.
+Everything is saved in the `--data` folder. If that's missing or empty, the server starts a new airfield with no tags. So after the first run, set `DATA_THERE=1`, and it refuses to start instead. Data from a version with one limit to a row still opens, and those limits start from 0. That version can't open the data once this one has saved a change, so keep a copy if you may go back. Likewise, data from before `INSPECT` opens with no inspection, and those versions refuse data that holds one.
 
-Tags and limits need the token. With no token set, nobody can change a limit, hang a tag or take one off. Anyone who can reach the port can do all the rest, and nothing is encrypted, so keep it on a network that you trust.
+Tags, limits and inspections need the token. With no token set, nobody can change a limit, start or end an inspection, hang a tag or take one off. Anyone who can reach the port can do all the rest, and nothing is encrypted, so keep it on a network that you trust.
 
 Connect with any line-based client, such as `nc 127.0.0.1 9000`. The lines marked `>` are yours:
 
@@ -58,6 +58,7 @@ A request is one line. The reply is `OK`, `OK …` or `ERR word`, and a listing 
 | `UNLIMIT row FROM meters` | Removes that limit, if there is one. `meters` is 1 to 9999, so every row keeps a limit from 0. For the electrician only |
 | `SIGNIN token` | Makes this connection the electrician's |
 | `TAG row a`, `UNTAG row a` | Hangs a maintenance tag on a circuit, or takes it off. For the electrician only |
+| `INSPECT row`, `INSPECT off` | Turns one row up to step 5, in place of any other that's inspected, or ends the inspection. For the electrician only |
 | `STATUS` | One line, as above |
 | `WATCH` | From now on, also sends `EVENT` and the status line: at once, and whenever it changes |
 | `ROWS` | Lists each row, as in `north marginal dark=1/4 together=1/1 critical=6,8` |
@@ -69,15 +70,19 @@ A request is one line. The reply is `OK`, `OK …` or `ERR word`, and a listing 
 
 A row is judged by its limit with the greatest `FROM` that isn't above the reported visibility, from the moment that a report is accepted. The first limits are from 0.
 
-In the status line, `state` is for the tower, and is about the selected direction: `off`, `ramping`, `usable` or `unusable`. After `SELECT off`, it's `ramping` until the lights are out. `09` and `27` are for the electrician, and are judged even with the lights off: `usable`, `marginal` or `unusable`. Marginal is still usable, but one more failed lamp could end that. `ROWS` names those lamps as `critical`.
+In the status line, `state` is for the tower, and is about the selected direction: `off`, `inspecting`, `ramping`, `usable` or `unusable`. With no direction selected, it's `ramping` until every circuit is at its target, and then `inspecting` if an inspection is on, or else `off`. `09` and `27` are for the electrician, and are judged even with the lights off: `usable`, `marginal` or `unusable`. Marginal is still usable, but one more failed lamp could end that. `ROWS` names those lamps as `critical`.
 
 `min09` and `min27` say how far the weather can fall. Each is the least visibility at which that direction would be usable or marginal with today's dark lamps, or `none` if there isn't one. They don't depend on the reported visibility, or on whether the lights are on.
+
+An inspected row ramps to step 5 in any weather, even with no direction selected, and the other rows follow the tower. Once it's released, it ramps back to what the tower calls for. While an inspection is on, the status line ends with one more field, as in `inspect=north`.
 
 The errors are `args` (the wrong words), `range` (a bad number), `missing` (no such row, lamp, circuit or direction), `denied` (not signed in), `order` (the row would have a smaller `total` or `together` at a better visibility than at a worse one) and `many` (the row would have more than five limits, counting the one from 0). A badly formed line gets its own error first, then `denied`, then `order`, then `many`. Those leave the connection open, and these close it: `unknown` (no such command), `token` (a wrong one), `long` (a line over 1,024 bytes), `full` (too many callers) and `down`. After `down` or no reply, a change may or may not have been saved, and it's safe to send it again. But an `UNTAG` that's sent again also takes off a tag that someone has hung in the meantime.
 
 ## Before you rely on it
 
 - **Anyone may report the visibility, and a report never expires.** So a wrong or stale report keeps your easier limits applying, even through a restart, and the tower can be told `usable` in fog. A report only chooses among your limits, and doesn't count as changing one.
+- **An inspection doesn't light the far approach, or a circuit that's cut off.** While `09` is selected, `INSPECT approach27` gets `OK` and shows in the status line, but the row's target is 0, and likewise for `27` and `approach09`. The row comes up by itself once the tower selects its direction or `off`. So check `CIRCUITS` before you take a dark row for failed lamps.
+- **An inspection lasts until you end it,** through a hang-up or a restart, and the tower's `SELECT off` doesn't put it out. Starting or ending one on a runway that's in use turns the tower's `usable` into `ramping` while the row moves.
 - **Each row is judged alone,** by its own limits, and there's no limit on the airfield as a whole. Neighbors are the lamps that follow one another on the ground along one row. An edge lamp and a threshold lamp give a pilot different signals, so they aren't neighbors, even at a corner. `threshold09 12` and `north 1` stand 2 m apart, and the runway stays open with both failed.
 - **There is one electrician.** Several tokens are all that one person's, and any of them takes off any tag. So never give a token to a second person who works on the circuits: one's `UNTAG` would let a circuit go live under the other.
 - **`marginal` warns of lamps only,** and not of a regulator, a supply or a tag. Under the first limits, any one of those takes a direction straight from `usable` to `unusable`. Nor does it warn of falling visibility, so watch `min09` and `min27` for that.
@@ -90,12 +95,12 @@ The errors are `args` (the wrong words), `range` (a bad number), `missing` (no s
 **The circuits**
 - The approach lights for opposite directions are never on together.
 - A circuit that's tagged, or has lost its regulator or supply, is dead. No command that's open to the tower takes a tag off, and `UNTAG` takes off just the one that it names.
-- A circuit's target is the step for the visibility, and worse visibility never calls for dimmer lights. The target is 0 for the far approach, for a circuit that's cut off, and for every circuit after `SELECT off`.
+- A circuit's target is 0 if it's cut off, or lights the selected direction's far approach, even in an inspection. Otherwise it's 5 in the inspected row, and in the others it's the step for the visibility, or 0 after `SELECT off`. Neither worse visibility nor an inspection ever calls for dimmer lights on a row that the tower needs.
 - No command turns a circuit up. Each beat of the ramp moves every circuit one step toward its target, except that an approach waits until the opposite one is off. From any state, ten beats with no command between them are enough.
 
 **The commands**
-- `SELECT`, `VISIBILITY`, `LIMIT` and `UNLIMIT` change just their own setting. `FAIL` and `TAG` record just that failure or tag, and kill just the circuits that it cuts off. `REPAIR` clears just that failure.
-- Nothing that a caller can send without signing in changes a limit.
+- `SELECT`, `VISIBILITY`, `LIMIT`, `UNLIMIT` and `INSPECT` change just their own setting. `FAIL` and `TAG` record just that failure or tag, and kill just the circuits that it cuts off. `REPAIR` clears just that failure.
+- Nothing that a caller can send without signing in changes a limit, or which row is inspected.
 - A change gets `OK` only after the store has accepted it.
 - Nobody becomes the electrician unless Stet's token check has accepted their token.
 
@@ -110,7 +115,8 @@ The errors are `args` (the wrong words), `range` (a bad number), `missing` (no s
 - A row is called unusable exactly when it's over one of its limits, and a direction exactly when a row that it needs is. Each dark lamp counts once, and neighbors are the lamps next to each other along one row, whichever circuits feed them. Lamps in different rows are never neighbors, however close they stand.
 - A row that's wholly dark is unusable, and so is each direction that needs it, whatever limits were set or saved. When the tower is told `usable`, each row that it needs has a lamp alight.
 - Otherwise, a row or a direction is called marginal exactly when one more failed lamp could close it. A row's critical lamps are just those that would.
-- The tower is told `usable` exactly when its direction is within the limits and every circuit is at its target, and `off` exactly when no direction is selected and every circuit is dead.
+- The tower is told `usable` exactly when its direction is within the limits and every circuit is at its target, and `inspecting` exactly when no direction is selected, an inspection is on and every circuit is at its target. It's told `off` exactly when there's no direction and no inspection, and every circuit is dead, so never while a lamp is alight.
+- An inspection never changes the reply to `ROWS` or `REPAIRS`.
 
 **The repairs,** at every visibility
 - Doing the listed repairs brings the direction within its limits, and skipping any one of them doesn't.
@@ -126,8 +132,9 @@ The proofs are about the state and the judgments, from a request that has been p
 ### What's only tested
 
 - **The protocol:** reading commands, handing each to the store, handing the right visibility's limits to `09`, `27`, `ROWS`, `LIMITS` and `REPAIRS` (with or without `AT`), the wording of replies and errors, the status line's `dark` total, and the half-second beat. Drawn runs of commands and restarts are checked against a plain model in src/model.tests, which shares no code with the server.
+- **Inspections:** that one leaves the status line's `09`, `27`, `dark`, `min09` and `min27` alone.
 - **Signing in:** reading the tokens, that a right one is accepted, and that one token can take off another's tag.
-- **Restarts:** a confirmed tag, untag, limit, removal of a limit, failure or repair survives crashes, power failures and disk faults.
-- **Older data:** what an earlier version saved still opens, and a saved total of a whole row counts as one less. test/old_data and test/single_limit_data have such data.
+- **Restarts:** a confirmed tag, untag, limit, removal of a limit, `INSPECT`, failure or repair survives crashes, power failures and disk faults.
+- **Older data:** what an earlier version saved still opens, and a saved total of a whole row counts as one less. test/old_data, test/single_limit_data and test/no_inspection_data have such data.
 - **Events:** a watcher hears of each change of status, even while its own commands wait for the disk. One that stops reading holds nobody up, and no event splits a listing.
 - **Connections:** callers acting at once, the limits on a line's length and time, and shutdown. The scripts in test/ run the built server with 200 watchers and 35 limits, and until it's full.
