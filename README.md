@@ -95,18 +95,19 @@ The errors are `args` (the wrong words), `range` (a bad number), `missing` (no s
 **The circuits**
 - The approach lights for opposite directions are never on together.
 - A circuit that's tagged, or has lost its regulator or supply, is dead. No command that's open to the tower takes a tag off, and `UNTAG` takes off just the one that it names.
-- A circuit's target is 0 if it's cut off, or lights the selected direction's far approach, even in an inspection. Otherwise it's 5 in the inspected row, and in the others it's the step for the visibility, or 0 after `SELECT off`. Neither worse visibility nor an inspection ever calls for dimmer lights on a row that the tower needs.
-- No command turns a circuit up. Each beat of the ramp moves every circuit one step toward its target, except that an approach waits until the opposite one is off. From any state, ten beats with no command between them are enough.
+- A circuit's target is the step for the visibility, or 0 with no direction selected. In the inspected row it's 5. But it's always 0 for a circuit that's cut off, and for the approach opposite the selected direction.
+- Neither worse visibility nor an inspection ever calls for dimmer lights on a row that the tower needs.
+- No command turns a circuit up. Each beat of the ramp moves every circuit one step toward its target, except that an approach waits until the opposite one is off. From any state, ten beats with no command between them bring every circuit to its target.
 
 **The commands**
 - `SELECT`, `VISIBILITY`, `LIMIT`, `UNLIMIT` and `INSPECT` change just their own setting. `FAIL` and `TAG` record just that failure or tag, and kill just the circuits that it cuts off. `REPAIR` clears just that failure.
 - Nothing that a caller can send without signing in changes a limit, or which row is inspected.
-- A change gets `OK` only after the store has accepted it.
+- A command that changes something gets `OK` only after a save has succeeded. That the save holds the change that was asked for is only tested.
 - Nobody becomes the electrician unless Stet's token check has accepted their token.
 
 **The limits**
 - Every row has a limit from 0, and five at most. None is stricter than one for worse weather.
-- The electrician's `LIMIT` is refused exactly when it would break one of those rules, and then changes nothing.
+- A well-formed `LIMIT` from the electrician is refused exactly when it would break one of those rules, and then changes nothing.
 - The limit that applies is the one with the greatest `FROM` that isn't above the visibility.
 - Better visibility never closes a direction, whatever limits were set or removed.
 - A direction is unusable exactly when its least visibility is `none`, or the reported visibility is below it.
@@ -114,8 +115,10 @@ The errors are `args` (the wrong words), `range` (a bad number), `missing` (no s
 **The judgments,** at every visibility
 - A row is called unusable exactly when it's over one of its limits, and a direction exactly when a row that it needs is. Each dark lamp counts once, and neighbors are the lamps next to each other along one row, whichever circuits feed them. Lamps in different rows are never neighbors, however close they stand.
 - A row that's wholly dark is unusable, and so is each direction that needs it, whatever limits were set or saved. When the tower is told `usable`, each row that it needs has a lamp alight.
-- Otherwise, a row or a direction is called marginal exactly when one more failed lamp could close it. A row's critical lamps are just those that would.
-- The tower is told `usable` exactly when its direction is within the limits and every circuit is at its target, and `inspecting` exactly when no direction is selected, an inspection is on and every circuit is at its target. It's told `off` exactly when there's no direction and no inspection, and every circuit is dead, so never while a lamp is alight.
+- A row or a direction that's within its limits is called marginal exactly when one more failed lamp could close it. A row's critical lamps are just those that would.
+- The tower's `state` is `usable` exactly when its direction is within the limits and every circuit is at its target.
+- `state` is `inspecting` exactly when no direction is selected, an inspection is on and every circuit is at its target.
+- `state` is `off` exactly when there's no direction and no inspection, and every circuit is dead, so never while a lamp is alight. `runway=off` only says that no direction is selected.
 - An inspection never changes the reply to `ROWS` or `REPAIRS`.
 
 **The repairs,** at every visibility
@@ -127,14 +130,16 @@ The errors are `args` (the wrong words), `range` (a bad number), `missing` (no s
 
 `usable` means only that the dark lamps are within your limits, which the electrician can raise until they excuse all but one lamp in each row. Repairs are for one visibility, and may not be enough for a worse one.
 
-The proofs are about the state and the judgments, from a request that has been parsed to an answer that has yet to be worded. They take the layout, the first limits and the brightness bands as given, and assume that Stet's store and token check work as they say. The interlock, that a circuit that's cut off is dead, and the order and number of each row's limits are also checked at run time on the state that's read from disk.
+The proofs cover what each change does to the airfield, and how the airfield is judged. That a line leads to the right change, and that a reply shows the right judgment, is only tested. So a tagged circuit is proved dead, but it's only tested that `TAG north a` tags `north a`.
+
+The proofs take the layout, the first limits and the brightness bands as given, and assume that Stet's store and token check work as they say. Three rules are also checked when saved data is read: opposite approaches aren't both on, a circuit that's cut off is dead, and each row's limits are in order and five at most.
 
 ### What's only tested
 
 - **The protocol:** reading commands, handing each to the store, handing the right visibility's limits to `09`, `27`, `ROWS`, `LIMITS` and `REPAIRS` (with or without `AT`), the wording of replies and errors, the status line's `dark` total, and the half-second beat. Drawn runs of commands and restarts are checked against a plain model in src/model.tests, which shares no code with the server.
 - **Inspections:** that one leaves the status line's `09`, `27`, `dark`, `min09` and `min27` alone.
 - **Signing in:** reading the tokens, that a right one is accepted, and that one token can take off another's tag.
-- **Restarts:** a confirmed tag, untag, limit, removal of a limit, `INSPECT`, failure or repair survives crashes, power failures and disk faults.
+- **Restarts:** a confirmed tag, untag, limit, removal of a limit, `INSPECT`, failure or repair survives crashes, power failures and failed writes. That relies on the disk keeping what it has saved. If a data file is cut short after a crash, the server can start without its latest changes, even tags, and may not say so.
 - **Older data:** what an earlier version saved still opens, and a saved total of a whole row counts as one less. test/old_data, test/single_limit_data and test/no_inspection_data have such data.
 - **Events:** a watcher hears of each change of status, even while its own commands wait for the disk. One that stops reading holds nobody up, and no event splits a listing.
 - **Connections:** callers acting at once, the limits on a line's length and time, and shutdown. The scripts in test/ run the built server with 200 watchers and 35 limits, and until it's full.
