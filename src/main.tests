@@ -1115,6 +1115,68 @@ test "a shutdown doesn't wait for an idle panel or a watcher" {
   })
 }
 
+// ## Hang-ups
+
+// Sends this in one write on a new connection, and closes it at once with nothing read.
+fn send_and_hang_up(batch: Str) {
+  _ = write_bytes_until("batch", batch, 0s, _ => true)
+  close("batch")
+}
+
+fn as_lines(requests: [Text]) -> Text { requests.map(request => "{request}\n").join("") }
+
+test "a caller that hangs up has all its failures recorded, even if it's a watcher" {
+  with_server(() => {
+    command("tower", ["SELECT 09"])
+    lamps: List<Text> = ["south 3", "center 9", "north 7", "north 8"]
+    send_and_hang_up(as_lines(lamps.map(lamp => "FAIL LAMP {lamp}")))
+    wait(3s)
+    expect send("tower", "STATUS")
+      == "OK runway=09 state=unusable visibility=0 brightness=5 09=unusable 27=unusable dark=4"
+        + " min09=none min27=none"
+
+    send_and_hang_up("WATCH\n" + as_lines(List.filled_by(59, i => "FAIL LAMP center {i + 1}")))
+    wait(3s)
+    expect status("dark") == "62"
+
+    send_sigterm()
+    start([])
+    expect send("after", "STATUS").contains(" dark=62 ")
+  })
+}
+
+test "a caller that hangs up has its tags hung, but for one on an unfinished line" {
+  with_server(() => {
+    command("tower", ["SELECT 09"])
+    send_and_hang_up("SIGNIN {token}\nTAG north a\nTAG north b\nTAG south a")
+    wait(3s)
+    listing = send("tower", "CIRCUITS")
+    for supply in ["a", "b"] {
+      expect listing.contains("north {supply} step=0 target=0 supply=ok regulator=ok tagged=yes")
+    }
+
+    expect listing.contains("south a step=5 target=5 supply=ok regulator=ok tagged=no")
+  })
+}
+
+test "after a hang-up, a refusal doesn't stop the later lines, and an unknown command does" {
+  with_server(() => {
+    send_and_hang_up(as_lines([
+      "FAIL LAMP north 1",
+      "FAIL LAMP north 3",
+      "TAG south a",
+      "FAIL LAMP north 5",
+      "NONSENSE",
+      "FAIL LAMP north 7",
+    ]))
+    wait(3s)
+    expect send("tower", "CIRCUITS").count("tagged=no") == 14
+    expect send("tower", "STATUS")
+      == "OK runway=off state=off visibility=0 brightness=5 09=marginal 27=marginal dark=3"
+        + " min09=0 min27=0"
+  })
+}
+
 // ## Against the model
 
 // With few lamps and low limits, failures are often neighbors, and often at a limit.
