@@ -1177,6 +1177,76 @@ test "after a hang-up, a refusal doesn't stop the later lines, and an unknown co
   })
 }
 
+// A batch has every kind of line that's answered, and may have one that closes the connection.
+type BatchLine = failure | report | tag | untag | limit | sign_in | watch | listing | bad_number
+type ClosingLine = unknown | blank | not_text | wrong_token | too_long
+
+// Padded lines make a batch that's more than the server reads at once.
+data BatchEntry { line: BatchLine, is_padded: Bool, has_crlf: Bool }
+
+// Each line depends on its place, so it shows if one is lost or obeyed out of turn.
+fn BatchEntry.text(self, place: Size) -> Text {
+  request: Text = match @line {
+    :failure => "FAIL LAMP center {place + 1}"
+    :report => "VISIBILITY {place + 1}"
+    :tag => "TAG {Row.all[place % 3].name} a"
+    :untag => "UNTAG {Row.all[place % 3].name} a"
+    :limit => "LIMIT north 5 1 FROM {place + 1}"
+    :sign_in => "SIGNIN {token}"
+    :watch => "WATCH"
+    :listing => "ROWS"
+    :bad_number => "VISIBILITY fog"
+  }
+
+  request.pad_end(if @is_padded { 1_024 } else { 0 }) + if @has_crlf { "\r\n" } else { "\n" }
+}
+
+fn ClosingLine.bytes(self) -> List<u8> {
+  match self {
+    :unknown => copy "NONSENSE\n".bytes
+    :blank => ['\n']
+    :not_text => [0xff, '\n']
+    :wrong_token => copy "SIGNIN guess\n".bytes
+    :too_long => concat(["VISIBILITY 9000".pad_end(1_025), "\n"])
+  }
+}
+
+// What a new airfield comes to once a caller has sent these writes, with no reply read between.
+fn outcome_of(writes: [List<u8>], hangs_up: Bool) -> Text {
+  var outcome = ""
+  with_server(() => {
+    set_disk_fault(:slow(20ms), optional: true)  // The later writes arrive while it's busy.
+    for bytes in writes {
+      wait(30ms)
+      _ = write_bytes_until("batch", bytes, 0s, _ => true)
+    }
+
+    if hangs_up { close("batch") }
+    wait(3s)
+    outcome = send("status", "STATUS") + survey("status")
+  })
+
+  outcome
+}
+
+test "any batch has the same effect whether its caller hangs up or stays" (
+  entries: [BatchEntry; 16],
+  closing: (ClosingLine, Size)?,
+  split: Size?,
+) {
+  var lines = List.filled_by(entries.size, place => entries[place].text(place).into_bytes())
+  if closing is some((line, place)) { lines.insert(place % lines.size, line.bytes()) }
+
+  batch = concat([lines.join(""), "FAIL LAMP south 1"])
+  writes: List<List<u8>> = if split is some(at) {
+    [copy batch[..at % batch.size], copy batch[at % batch.size..]]
+  } else {
+    [batch]
+  }
+
+  expect outcome_of(writes, hangs_up: true) == outcome_of(writes, hangs_up: false)
+}
+
 // ## Against the model
 
 // With few lamps and low limits, failures are often neighbors, and often at a limit.
