@@ -20,6 +20,7 @@
 14. An inspection never changes `09`, `27`, `dark`, the least visibilities, `ROWS` or `REPAIRS`.
 15. The tower is never told `off` while a lamp is alight.
 16. Nothing that a caller can send without signing in starts, moves or ends an inspection.
+17. Hanging up never cancels a whole line that the server has received, within the limit that README.md gives.
 
 ## Other rules
 - A new airfield has its lights off, and takes the visibility as 0 until the first report. A report never expires.
@@ -34,6 +35,6 @@
 - `dark` in the status line counts the whole airfield, with both approaches.
 - The repairs change as few lamps as possible, even if that means more work on regulators, supplies or tags. After that they spare tags, even if that means mending more regulators and supplies. They reach the limits and no further, so the direction may be left marginal. Tags are listed last.
 - After a restart, each circuit carries on from its saved step.
-- A watcher that falls behind skips to the latest status. A caller whose connection stays full of unread lines for a minute is dropped. An event never comes in the middle of a listing.
+- A watcher that falls behind skips to the latest status. A caller whose connection stays full of unread lines for a minute is dropped, and since it hasn't hung up, its later lines aren't obeyed. An event never comes in the middle of a listing.
 - A quiet connection is kept open, but a line that has begun has to end within 30 seconds. When the server is full, one that has never sent a line may lose its place to a new caller.
 - Commands and names are case-sensitive.

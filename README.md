@@ -78,6 +78,8 @@ An inspected row ramps to step 5 in any weather, even with no direction selected
 
 The errors are `args` (the wrong words), `range` (a bad number), `missing` (no such row, lamp, circuit or direction), `denied` (not signed in), `order` (the row would have a smaller `total` or `together` at a better visibility than at a worse one) and `many` (the row would have more than five limits, counting the one from 0). A badly formed line gets its own error first, then `denied`, then `order`, then `many`. Those leave the connection open, and these close it: `unknown` (no such command), `token` (a wrong one), `long` (a line over 1,024 bytes), `full` (too many callers) and `down`. After `down` or no reply, a change may or may not have been saved, and it's safe to send it again. But an `UNTAG` that's sent again also takes off a tag that someone has hung in the meantime.
 
+A caller may hang up without reading its replies. Every whole line that has reached the server is still obeyed in order, as if the caller had stayed. An unfinished last line is ignored, and an error that closes the connection stops the lines after it. **The limit is 64,000 bytes of unanswered lines,** which is room for 60 commands of the greatest length. Past that, a hang-up may lose the later ones. Over a network, the caller's own machine also throws away what it hasn't delivered when the first reply comes back, so keep such a batch to a few thousand bytes, which is still 60 ordinary commands. Only the replies can tell you that a batch was accepted and saved.
+
 ## Before you rely on it
 
 - **Anyone may report the visibility, and a report never expires.** So a wrong or stale report keeps your easier limits applying, even through a restart, and the tower can be told `usable` in fog. A report only chooses among your limits, and doesn't count as changing one.
@@ -142,4 +144,5 @@ The proofs take the layout, the first limits and the brightness bands as given, 
 - **Restarts:** a confirmed tag, untag, limit, removal of a limit, `INSPECT`, failure or repair survives crashes, power failures and failed writes. That relies on the disk keeping what it has saved. If a data file is cut short after a crash, the server can start without its latest changes, even tags, and may not say so.
 - **Older data:** what an earlier version saved still opens, and a saved total of a whole row counts as one less. test/old_data, test/single_limit_data and test/no_inspection_data have such data.
 - **Events:** a watcher hears of each change of status, even while its own commands wait for the disk. One that stops reading holds nobody up, and no event splits a listing.
+- **Hang-ups:** drawn batches have the same effect whether the caller hangs up or stays, and a shutdown finishes one that's under way. test/hang_ups.stet sends the built server 60 lines of the greatest length, and hangs up.
 - **Connections:** callers acting at once, the limits on a line's length and time, and shutdown. The scripts in test/ run the built server with 200 watchers and 35 limits, and until it's full.

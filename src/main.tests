@@ -1177,6 +1177,60 @@ test "after a hang-up, a refusal doesn't stop the later lines, and an unknown co
   })
 }
 
+test "after a hang-up too, a line may have 1,024 bytes before its ending, and no more" {
+  ending = each("\n", "\r\n")
+  with_server(() => {
+    send_and_hang_up(
+      as_lines(["VISIBILITY 1", "VISIBILITY 2", "VISIBILITY 3"])
+        + "{"VISIBILITY 7".pad_end(1_024)}{ending}"
+        + "{"VISIBILITY 8".pad_end(1_025)}{ending}VISIBILITY 9\n"
+    )
+    wait(1s)
+    expect status("visibility") == "7"
+  })
+}
+
+test "a caller that hangs up may have sent 60 lines of the greatest length" {
+  with_server(() => {
+    requests = [Text("WATCH")] + List.filled_by(59, i => "FAIL LAMP center {i + 1}")
+    send_and_hang_up(as_lines(requests.map(request => request.pad_end(1_024))))
+    wait(3s)
+    expect status("dark") == "59"
+  })
+}
+
+test "a shutdown finishes the batch of a caller that has hung up" {
+  opening = each("STATUS", "WATCH")
+  with_server(() => {
+    set_disk_fault(:slow(20ms))
+    send_and_hang_up("{opening}\n" + as_lines(List.filled_by(59, i => "FAIL LAMP center {i + 1}")))
+    wait(each(0ms, 10ms, 300ms))
+    send_sigterm()
+    start([])
+    expect status("dark") == "59"
+  })
+}
+
+test "a change that can't be saved stops the later lines of a caller that has hung up" {
+  with_server(() => {
+    set_disk_fault(:error)
+    since = checkpoint()
+    send_and_hang_up("STATUS\n".repeat(3) + "FAIL LAMP north 1\nFAIL LAMP north 3\n")
+    wait(3s)
+    expect since.log_lines().count(line => line.contains("can't save a change")) == 1
+    expect status("dark") == "0"
+  })
+}
+
+test "a caller that's dropped for not reading hasn't hung up, so its later lines aren't obeyed" {
+  with_server(() => {
+    _ = write_bytes_until("stalled", "LAMPS center\n".repeat(200) + "SELECT 09\n", 0s, _ => true)
+    wait(65s)
+    expect is_dropped_within("stalled", "", 1s)
+    expect status("runway") == "off"
+  })
+}
+
 // A batch has every kind of line that's answered, and may have one that closes the connection.
 type BatchLine = failure | report | tag | untag | limit | sign_in | watch | listing | bad_number
 type ClosingLine = unknown | blank | not_text | wrong_token | too_long

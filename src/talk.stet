@@ -4,6 +4,7 @@ import net
 import server/config
 import server/listener
 import ./airfield { Airfield, adds_only, clears_only, keeps_steps }
+import ./hang_up { Leftovers }
 import ./layout { Circuit }
 import ./protocol { Command, ParseError, Request }
 import ./reports
@@ -17,6 +18,7 @@ pub const options: listener.Options = listener.Options {
   idle_timeout: forever,  // A panel may be quiet all night. TCP keepalive drops a dead one.
   request_read_timeout: 30s,
   shutdown_timeout: 4s,
+  memory_per_connection: 2 * hang_up.read_ahead_size,  // Its buffer grows by doubling.
 }
 
 // What a connection remembers between requests.
@@ -24,6 +26,8 @@ type Session {
   electrician: Electrician? = none,
   // The status that a watcher was last sent. It's none for other callers.
   last_event: Text? = none,
+  // Once the caller has hung up, its lines come from here, and nothing more is sent.
+  leftovers: Leftovers? = none,
 }
 
 type Denial =
@@ -49,7 +53,17 @@ pub fn handle_connection(edit connection: listener.Connection, tokens: config.To
       }
     }
 
+    session.send_reply(edit connection, reply)
+  }
+}
+
+fn Session.send_reply(edit self, edit connection: listener.Connection, reply: Str) {
+  if @leftovers is not none { return }
+  {
+    hang_up.read_ahead(edit connection)
     send_now(edit connection, reply)
+  } catch reason {
+    @leftovers = hang_up.take_over(connection, reason)
   }
 }
 
@@ -60,9 +74,19 @@ fn send_now(edit connection: listener.Connection, text: Str) {
   connection.flush()
 }
 
+fn Session.next_line(edit self, edit connection: listener.Connection) -> List<u8> {
+  loop {
+    if edit @leftovers is some(leftovers) { return leftovers.read_line(max_line_size) }
+    return @wait_for_line(edit connection) catch reason {
+      @leftovers = hang_up.take_over(connection, reason)
+      continue
+    }
+  }
+}
+
 // Waits for a request, and meanwhile sends a watcher each new status. One that falls behind skips
 // to the latest, so it holds nobody up.
-fn Session.next_line(edit self, edit connection: listener.Connection) -> List<u8> {
+fn Session.wait_for_line(edit self, edit connection: listener.Connection) -> List<u8> {
   connection.mark_idle()  // A shutdown doesn't wait for a connection that is between requests.
   if @last_event is none { return connection.read_line(max_line_size) }
 
@@ -115,7 +139,8 @@ fn Session.respond(edit self, request: Request, socket: net.Conn, tokens: config
   claim never uses Airfield.new except [state.change, state.current]
 
   match request {
-    :query(query) => return reports.answer(state.current(), query)
+    // An answer can take some work, and a caller that has hung up won't read it.
+    :query(query) => if @leftovers is none { return reports.answer(state.current(), query) }
     :command(command) => state.change(airfield => obey(edit airfield, command))
     :watch => @last_event = ""  // This matches no status, so the first event follows at once.
     :sign_in(token) => @electrician = sign_in.verify(socket, token, tokens) else fail Denial.token
