@@ -190,6 +190,32 @@ test "callers that report the same failure at once have it counted once" {
   })
 }
 
+test "only the electrician can reopen a runway by reporting a repair" {
+  with_server(() => {
+    command("electrician", ["SIGNIN {token}"])
+    command("tower", ["SELECT 09", "FAIL LAMP north 7", "FAIL LAMP north 8"])
+    for (request, reply) in [
+      ("REPAIR LAMP north 8", "ERR denied"),
+      ("REPAIR REGULATOR north a", "ERR denied"),
+      ("REPAIR SUPPLY b", "ERR denied"),
+      ("REPAIR LAMP north 32", "ERR missing"),
+      ("REPAIR LAMP north", "ERR args"),
+    ] {
+      received = write_bytes("tower", "{request}\n", 1s)
+      expect received.bytes() == "{reply}\n" and not received.is_closed()
+    }
+
+    wait(3s)
+    expect send("tower", "REPAIRS 09") == "OK 1\nREPAIR LAMP north 8"
+    expect status("state") == "unusable"
+
+    command("electrician", ["REPAIR LAMP north 8"])
+    expect send("tower", "STATUS")
+      == "OK runway=09 state=usable visibility=0 brightness=5 09=marginal 27=marginal dark=1"
+        + " min09=0 min27=0"
+  })
+}
+
 test "sending the listed repairs back makes the runway usable" {
   with_server(() => {
     command("electrician", ["SIGNIN {token}", "SELECT 27", "TAG south b"])
@@ -755,9 +781,10 @@ test "a wrong token closes the connection" {
   })
 }
 
-test "with no token set, nobody can sign in or change a limit" {
+test "with no token set, nobody can sign in, change a limit or report a repair" {
   scenarios.run(main, settings: ["--listen", "127.0.0.1:8090"], () => {
     expect send("tower", "LIMIT north 8 2") == "ERR denied"
+    expect send("tower", "REPAIR SUPPLY a") == "ERR denied"
     expect send("tower", "SIGNIN {token}") == "ERR token"
   })
 }
