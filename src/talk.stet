@@ -121,6 +121,9 @@ fn Session.respond(edit self, request: Request, socket: net.Conn, tokens: config
     request == :untag(circuit) and (old @electrician) is not none
   }
 
+  // A failure is cleared only for the electrician.
+  claim before Airfield.repair { (old @electrician) is not none }
+
   // A limit changes only when the electrician asks for that very one.
   claim before Airfield.set_limit(_, _, setting) {
     request == :set_limit(setting) and (old @electrician) is not none
@@ -192,6 +195,9 @@ fn obey(edit airfield: Airfield, command: Command) {
 
   // Nothing that the tower can send changes a limit.
   claim identical(airfield.limits, old airfield.limits)
+
+  // Nothing that the tower can send clears a failure.
+  claim airfield.outages.has_all(old airfield.outages)
 
   // Nothing that the tower can send takes a tag off, or puts current in a tagged circuit.
   claim every circuit: Circuit {
