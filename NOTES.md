@@ -21,6 +21,7 @@
 15. The tower is never told `off` while a lamp is alight.
 16. Nothing that a caller can send without signing in starts, moves or ends an inspection.
 17. Hanging up never cancels a whole line that the server has received, within the limit that README.md gives.
+18. Nothing that a caller can send without signing in clears a failure.
 
 ## Other rules
 - A new airfield has its lights off, and takes the visibility as 0 until the first report. A report never expires.

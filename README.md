@@ -9,7 +9,7 @@ A TCP server that plays a runway's lighting regulators and lamps for a tower pan
 
 Everything is saved in the `--data` folder. If that's missing or empty, the server starts a new airfield with no tags. So after the first run, set `DATA_THERE=1`, and it refuses to start instead. Data from a version with one limit to a row still opens, and those limits start from 0. That version can't open the data once this one has saved a change, so keep a copy if you may go back. Likewise, data from before `INSPECT` opens with no inspection, and those versions refuse data that holds one.
 
-Tags, limits and inspections need the token. With no token set, nobody can change a limit, start or end an inspection, hang a tag or take one off. Anyone who can reach the port can do all the rest, and nothing is encrypted, so keep it on a network that you trust.
+Repairs, tags, limits and inspections need the token. With no token set, nobody can report a repair, change a limit, start or end an inspection, hang a tag or take one off. Anyone who can reach the port can do all the rest, and nothing is encrypted, so keep it on a network that you trust.
 
 Connect with any line-based client, such as `nc 127.0.0.1 9000`. The lines marked `>` are yours:
 
@@ -52,7 +52,8 @@ A request is one line. The reply is `OK`, `OK …` or `ERR word`, and a listing 
 |-|-|
 | `SELECT 09`, `SELECT 27`, `SELECT off` | Chooses the landing direction, or switches the lights off |
 | `VISIBILITY meters` | Reports the visibility |
-| `FAIL part`, `REPAIR part` | The part is `LAMP north 7`, `REGULATOR north a` or `SUPPLY a` |
+| `FAIL part` | Reports a failure. The part is `LAMP north 7`, `REGULATOR north a` or `SUPPLY a` |
+| `REPAIR part` | Reports that the part has been mended. For the electrician only, even if the part is sound |
 | `LIMIT row total together` | Sets how many of the row's lamps may be dark in all, and how many next to each other. `total` has to be less than the row's number of lamps, and `together` may equal it. For the electrician only |
 | `LIMIT row total together FROM meters` | The same, for a limit that starts at that visibility, from 0 to 9999. It replaces any that the row has from exactly there. Plain `LIMIT` means `FROM 0` |
 | `UNLIMIT row FROM meters` | Removes that limit, if there is one. `meters` is 1 to 9999, so every row keeps a limit from 0. For the electrician only |
@@ -103,7 +104,7 @@ A caller may hang up without reading its replies. Every whole line that has reac
 
 **The commands**
 - `SELECT`, `VISIBILITY`, `LIMIT`, `UNLIMIT` and `INSPECT` change just their own setting. `FAIL` and `TAG` record just that failure or tag, and kill just the circuits that it cuts off. `REPAIR` clears just that failure.
-- Nothing that a caller can send without signing in changes a limit, or which row is inspected.
+- Nothing that a caller can send without signing in clears a failure, or changes a limit or which row is inspected.
 - A command that changes something gets `OK` only after a save has succeeded. That the save holds the change that was asked for is only tested.
 - Nobody becomes the electrician unless Stet's token check has accepted their token.
 

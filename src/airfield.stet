@@ -29,6 +29,8 @@ pub type Airfield {
       if (old self).is_tagged(circuit) { @is_tagged(circuit) }
     }
   }
+  // Only `repair` and `untag`, which take an Electrician, clear an outage of any kind.
+  claim every method except [repair, untag, clear_outage] { @outages.has_all(old @outages) }
   // Only `set_limit` and `remove_limit`, which take an Electrician, change a limit.
   claim every method except [set_limit, remove_limit] { identical(@limits, old @limits) }
   // Only `inspect`, which takes an Electrician, starts, moves or ends an inspection.
@@ -115,7 +117,7 @@ pub spec fn adds_only(before: Airfield, after: Airfield, outage: Outage) -> Bool
 }
 
 // This outage is gone, and nothing else has changed.
-pub spec fn clears_only(before: Airfield, after: Airfield, outage: Outage) -> Bool {
+spec fn clears_only(before: Airfield, after: Airfield, outage: Outage) -> Bool {
   keeps_settings(before, after) and keeps_steps(before, after) and every other: Outage {
     after.outages.has(other) == (other != outage and before.outages.has(other))
   }
@@ -123,7 +125,11 @@ pub spec fn clears_only(before: Airfield, after: Airfield, outage: Outage) -> Bo
 
 pub fn Airfield.fail_part(edit self, fault: Fault) { @add_outage(fault) }
 
-pub fn Airfield.repair(edit self, fault: Fault) { @clear_outage(fault) }
+pub fn Airfield.repair(edit self, _by: Electrician, fault: Fault) {
+  claim clears_only(old self, self, fault)
+
+  @clear_outage(fault)
+}
 
 pub fn Airfield.tag(edit self, _by: Electrician, circuit: Circuit) {
   claim @is_tagged(circuit) and @step(circuit) == 0

@@ -123,7 +123,7 @@ test "a failed supply darkens every other lamp at once, and a repaired one ramps
     ]
     expect send("tower", "LAMPS approach27").contains("29 off circuit=a east=2670 north=0")
 
-    command("tower", ["REPAIR SUPPLY b"])
+    command("electrician", ["SIGNIN {token}", "REPAIR SUPPLY b"])
     expect steps("north") is "5 0" | "5 1"
     wait(2500ms)
     expect steps("north") == "5 5" and steps("south") == "0 5"
@@ -753,7 +753,8 @@ test "a tag kills a circuit at once, and only the electrician can take it off" {
 
     expect send("tower", "UNTAG north a") == "ERR denied"
     expect send("tower", "TAG north b") == "ERR denied"
-    command("tower", ["REPAIR REGULATOR north a", "REPAIR SUPPLY a", "SELECT off", "SELECT 27"])
+    command("electrician", ["REPAIR REGULATOR north a", "REPAIR SUPPLY a"])
+    command("tower", ["SELECT off", "SELECT 27"])
     wait(10s)
     expect steps("north") == "0 5"
 
@@ -1350,8 +1351,8 @@ type Action =
   | select(Direction?)
   | visibility(Meters)
   | fail_part(Part)
-  | repair(Part)
-  | repair_one(pick: Size)
+  | repair(Caller, Part)
+  | repair_one(Caller, pick: Size)
   | limit(Caller, Row, Total, together: LowLimit, from: Edge?)
   | unlimit(Caller, Row, from: Edge)
   | tag(Caller, Row, Supply)
@@ -1401,9 +1402,9 @@ fn report_in_both(edit plain: Model, meters: Int) {
   plain.visibility = meters
 }
 
-fn repair_in_both(edit plain: Model, part: Str) {
-  expect call(["REPAIR {part}"]) == ["OK"]
-  plain.failed.swap_remove(part)
+fn repair_in_both(edit plain: Model, caller: Caller, part: Str) {
+  caller.ask("REPAIR {part}")
+  if caller is not :tower { plain.failed.swap_remove(part) }
 }
 
 fn untag_in_both(edit plain: Model, caller: Caller, circuit: Str) {
@@ -1461,9 +1462,9 @@ fn act_on_both(edit plain: Model, action: Action) {
       expect call(["FAIL {part.words()}"]) == ["OK"]
       plain.failed.add(part.words())
     }
-    :repair(part) => repair_in_both(edit plain, part.words())
-    :repair_one(pick) => if one_of(plain.failed, pick) is some(part) {
-      repair_in_both(edit plain, part)
+    :repair(caller, part) => repair_in_both(edit plain, caller, part.words())
+    :repair_one(caller, pick) => if one_of(plain.failed, pick) is some(part) {
+      repair_in_both(edit plain, caller, part)
     }
     :limit(caller, row, total, together, from) =>
       limit_in_both(edit plain, caller, row, total, together, from.map(edge => edges[edge]))
@@ -1576,7 +1577,7 @@ fn RowAction.on(self, row: Row) -> Action {
   match self {
     :visibility(edge) => :visibility(edges[edge])
     :fail_lamp(number) => :fail_part(:lamp(row, number))
-    :repair_one(pick) => :repair_one(pick)
+    :repair_one(pick) => :repair_one(:nikos, pick)
     :limit(total, together, from) => :limit(:nikos, row, total, together, from)
     :unlimit(from) => :unlimit(:nikos, row, from)
   }

@@ -12,6 +12,7 @@ pub type Request =
   | command(Command)
   | watch
   | sign_in(token: Text)
+  | repair(Fault)
   | tag(Circuit)
   | untag(Circuit)
   | set_limit(RowLimit)
@@ -28,11 +29,7 @@ pub type Query =
   | repairs(Direction, forecast: Visibility?)
 
 // The changes that any caller may make.
-pub type Command =
-  | select(Direction?)
-  | report_visibility(Visibility)
-  | fail_part(Fault)
-  | repair(Fault)
+pub type Command = select(Direction?) | report_visibility(Visibility) | fail_part(Fault)
 
 // The caller gets "ERR" and the case's name.
 pub type ParseError =
@@ -64,7 +61,7 @@ pub fn parse(line: [u8]) -> Request fails ParseError {
     }
     ["UNLIMIT", row, "FROM", meters] => :remove_limit(parse_row(row), parse_later_start(meters))
     ["FAIL", ..] => :command(:fail_part(parse_part(words[1..])))
-    ["REPAIR", ..] => :command(:repair(parse_part(words[1..])))
+    ["REPAIR", ..] => :repair(parse_part(words[1..]))
     ["WATCH"] => :watch
     ["SIGNIN", token] => :sign_in(token)
     ["TAG", row, supply] => :tag(parse_circuit(row, supply))

@@ -12,7 +12,7 @@ expect parse("SELECT 18") fails :missing
 expect parse("FAIL LAMP north 31") == :command(:fail_part(:lamp(Lamp { row: :north, number: 31 })))
 expect parse("FAIL LAMP north {each(0, 32)}") fails :missing
 expect parse("FAIL LAMP apron 1") fails :missing
-expect parse("REPAIR SUPPLY b") == :command(:repair(:supply(:b)))
+expect parse("REPAIR SUPPLY b") == :repair(:supply(:b))
 expect parse("REPAIR REGULATOR north c") fails :missing
 expect parse("FAIL") fails :args
 

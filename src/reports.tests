@@ -88,6 +88,6 @@ test "a marginal direction has a lamp that would close it" (
 }
 
 test "each job reads back as the command that clears it" (job: Outage) {
-  expected: Request = if job is :tag(circuit) { :untag(circuit) } else { :command(:repair(job)) }
+  expected: Request = if job is :tag(circuit) { :untag(circuit) } else { :repair(job) }
   expect protocol.parse(job_line(job)) == expected
 }

@@ -4,7 +4,8 @@ import settings
 import server/auth_throttle
 import server/config
 
-// Only the right token gives one of these, and no tag, limit or inspection can change without one.
+// Only the right token gives one of these. A repair needs one, as does a change to a tag, a limit
+// or an inspection.
 pub check Electrician {}
 
 // If the variable isn't set, nobody can sign in.

@@ -3,7 +3,7 @@ import error
 import net
 import server/config
 import server/listener
-import ./airfield { Airfield, adds_only, clears_only, keeps_steps }
+import ./airfield { Airfield, adds_only, keeps_steps }
 import ./hang_up { Leftovers }
 import ./layout { Circuit }
 import ./protocol { Command, ParseError, Request }
@@ -121,8 +121,10 @@ fn Session.respond(edit self, request: Request, socket: net.Conn, tokens: config
     request == :untag(circuit) and (old @electrician) is not none
   }
 
-  // A failure is cleared only for the electrician.
-  claim before Airfield.repair { (old @electrician) is not none }
+  // A failure is cleared only when the electrician reports that very repair.
+  claim before Airfield.repair(_, _, fault) {
+    request == :repair(fault) and (old @electrician) is not none
+  }
 
   // A limit changes only when the electrician asks for that very one.
   claim before Airfield.set_limit(_, _, setting) {
@@ -147,6 +149,10 @@ fn Session.respond(edit self, request: Request, socket: net.Conn, tokens: config
     :command(command) => state.change(airfield => obey(edit airfield, command))
     :watch => @last_event = ""  // This matches no status, so the first event follows at once.
     :sign_in(token) => @electrician = sign_in.verify(socket, token, tokens) else fail Denial.token
+    :repair(fault) => {
+      electrician = @electrician else fail Denial.denied
+      state.change(airfield => airfield.repair(electrician, fault))
+    }
     :tag(circuit) => {
       electrician = @electrician else fail Denial.denied
       state.change(airfield => airfield.tag(electrician, circuit))
@@ -175,7 +181,6 @@ fn Session.respond(edit self, request: Request, socket: net.Conn, tokens: config
 // All that a command does to the airfield.
 spec fn is_effect_of(command: Command, before: Airfield, after: Airfield) -> Bool {
   if command is :fail_part(fault) { return adds_only(before, after, fault) }
-  if command is :repair(fault) { return clears_only(before, after, fault) }
 
   direction = if command is :select(chosen) { chosen } else { before.direction }
   visibility = if command is :report_visibility(meters) { meters } else { before.visibility }
@@ -210,7 +215,6 @@ fn obey(edit airfield: Airfield, command: Command) {
     :select(direction) => airfield.select(direction)
     :report_visibility(visibility) => airfield.report_visibility(visibility)
     :fail_part(fault) => airfield.fail_part(fault)
-    :repair(fault) => airfield.repair(fault)
   }
 }
 

@@ -76,6 +76,7 @@ fn main() {
   // Runway 09 has 175 lamps, and the limits let 22 of them stay dark.
   electrician.ask("REPAIRS 09", "OK 153")
   jobs = List.filled_by(153, _ => electrician.read())
+  electrician.ask("SIGNIN {panels.token}", "OK")
   for job in jobs { electrician.ask(job, "OK") }
 
   electrician.ask("REPAIRS 09", "OK 0")
