@@ -954,6 +954,28 @@ test "an inspection needs the sign-in, and a badly formed one gets its own error
   })
 }
 
+test "the tower can end an inspection that was forgotten, but can't move it" {
+  with_server(() => {
+    command("electrician", ["SIGNIN {token}", "INSPECT approach27"])
+    command("tower", ["VISIBILITY 9000", "SELECT 27"])
+    wait(3s)
+    expect send("tower", "INSPECT north") == "ERR denied"
+    check_settled([0, 1, 1, 1, 1, 1, 5])
+
+    command("tower", ["INSPECT off", "INSPECT off"])
+    var seen = List.filled_by(30, _ => steps("approach27"))
+    seen.dedup()
+    expect seen.last_items(4) == ["4 4", "3 3", "2 2", "1 1"]
+
+    expected = "OK runway=27 state=usable visibility=9000 brightness=1 09=usable 27=usable dark=0"
+      + " min09=0 min27=0"
+    expect send("tower", "STATUS") == expected
+    send_sigterm()
+    start([])
+    expect send("after", "STATUS") == expected
+  })
+}
+
 test "an inspection outlasts its connection and a restart" {
   with_server(() => {
     command("electrician", ["SIGNIN {token}", "INSPECT threshold09"])
