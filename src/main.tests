@@ -1501,8 +1501,9 @@ fn act_on_both(edit plain: Model, action: Action) {
     }
     :inspect(caller, row) => {
       name = row?.name else "off"
-      caller.ask("INSPECT {name}")
-      if caller is not :tower { plain.inspected = name }
+      is_allowed = caller is not :tower or row is none
+      expect caller.reply_to("INSPECT {name}") == if is_allowed { "OK" } else { "ERR denied" }
+      if is_allowed { plain.inspected = name }
     }
     :restart(stop) => {
       match stop {
@@ -1622,7 +1623,8 @@ test "through any run of limits, reports and failures on one row, the replies ar
 // Nor do they often set an inspection against the tower or a tag. These keep to the approaches.
 type ApproachAction =
   | select(Direction?)
-  | inspect(Direction?)
+  | inspect(Direction)
+  | end_inspection(Caller)
   | tag(Direction, Supply)
   | untag_one(pick: Size)
 
@@ -1635,7 +1637,8 @@ test "through any run of commands on the approaches, the replies are the model's
 ) {
   check_run(actions[..].map(action => match action {
     :select(direction) => Action.select(direction)
-    :inspect(direction) => Action.inspect(:nikos, direction.map(approach))
+    :inspect(direction) => Action.inspect(:nikos, approach(direction))
+    :end_inspection(caller) => Action.inspect(caller, none)
     :tag(direction, supply) => Action.tag(:nikos, approach(direction), supply)
     :untag_one(pick) => Action.untag_one(:nikos, pick)
   }))
