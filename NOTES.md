@@ -19,7 +19,7 @@
 13. Every row has a limit from 0, and at most five in all. Neither `total` nor `together` is ever smaller at a better visibility than at a worse one.
 14. An inspection never changes `09`, `27`, `dark`, the least visibilities, `ROWS` or `REPAIRS`.
 15. The tower is never told `off` while a lamp is alight.
-16. Nothing that a caller can send without signing in starts, moves or ends an inspection.
+16. Nothing that a caller can send without signing in starts or moves an inspection. Only `INSPECT off` ends one, and any caller may send it.
 17. Hanging up never cancels a whole line that the server has received, within the limit that README.md gives.
 18. Nothing that a caller can send without signing in clears a failure.
 

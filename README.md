@@ -9,7 +9,7 @@ A TCP server that plays a runway's lighting regulators and lamps for a tower pan
 
 Everything is saved in the `--data` folder. If that's missing or empty, the server starts a new airfield with no tags. So after the first run, set `DATA_THERE=1`, and it refuses to start instead. Data from a version with one limit to a row still opens, and those limits start from 0. That version can't open the data once this one has saved a change, so keep a copy if you may go back. Likewise, data from before `INSPECT` opens with no inspection, and those versions refuse data that holds one.
 
-Repairs, tags, limits and inspections need the token. With no token set, nobody can report a repair, change a limit, start or end an inspection, hang a tag or take one off. Anyone who can reach the port can do all the rest, and nothing is encrypted, so keep it on a network that you trust.
+Repairs, tags, limits and inspections need the token. With no token set, nobody can report a repair, change a limit, start an inspection, hang a tag or take one off. Anyone who can reach the port can do all the rest, and nothing is encrypted, so keep it on a network that you trust.
 
 Connect with any line-based client, such as `nc 127.0.0.1 9000`. The lines marked `>` are yours:
 
@@ -59,7 +59,8 @@ A request is one line. The reply is `OK`, `OK …` or `ERR word`, and a listing 
 | `UNLIMIT row FROM meters` | Removes that limit, if there is one. `meters` is 1 to 9999, so every row keeps a limit from 0. For the electrician only |
 | `SIGNIN token` | Makes this connection the electrician's |
 | `TAG row a`, `UNTAG row a` | Hangs a maintenance tag on a circuit, or takes it off. For the electrician only |
-| `INSPECT row`, `INSPECT off` | Turns one row up to step 5, in place of any other that's inspected, or ends the inspection. For the electrician only |
+| `INSPECT row` | Turns one row up to step 5, in place of any other that's inspected. For the electrician only |
+| `INSPECT off` | Ends the inspection. Any caller may send it |
 | `STATUS` | One line, as above |
 | `WATCH` | From now on, also sends `EVENT` and the status line: at once, and whenever it changes |
 | `ROWS` | Lists each row, as in `north marginal dark=1/4 together=1/1 critical=6,8` |
@@ -85,7 +86,7 @@ A caller may hang up without reading its replies. Every whole line that has reac
 
 - **Anyone may report the visibility, and a report never expires.** So a wrong or stale report keeps your easier limits applying, even through a restart, and the tower can be told `usable` in fog. A report only chooses among your limits, and doesn't count as changing one.
 - **An inspection doesn't light the far approach, or a circuit that's cut off.** While `09` is selected, `INSPECT approach27` gets `OK` and shows in the status line, but the row's target is 0, and likewise for `27` and `approach09`. The row comes up by itself once the tower selects its direction or `off`. So check `CIRCUITS` before you take a dark row for failed lamps.
-- **An inspection lasts until you end it,** through a hang-up or a restart, and the tower's `SELECT off` doesn't put it out. Starting or ending one on a runway that's in use turns the tower's `usable` into `ramping` while the row moves.
+- **An inspection lasts until someone sends `INSPECT off`,** through a hang-up or a restart, and the tower's `SELECT off` doesn't put it out. Anyone may send that, even while you're walking the row. Starting or ending one on a runway that's in use turns the tower's `usable` into `ramping` while the row moves.
 - **Each row is judged alone,** by its own limits, and there's no limit on the airfield as a whole. Neighbors are the lamps that follow one another on the ground along one row. An edge lamp and a threshold lamp give a pilot different signals, so they aren't neighbors, even at a corner. `threshold09 12` and `north 1` stand 2 m apart, and the runway stays open with both failed.
 - **There is one electrician.** Several tokens are all that one person's, and any of them takes off any tag. So never give a token to a second person who works on the circuits: one's `UNTAG` would let a circuit go live under the other.
 - **`marginal` warns of lamps only,** and not of a regulator, a supply or a tag. Under the first limits, any one of those takes a direction straight from `usable` to `unusable`. Nor does it warn of falling visibility, so watch `min09` and `min27` for that.
@@ -104,7 +105,7 @@ A caller may hang up without reading its replies. Every whole line that has reac
 
 **The commands**
 - `SELECT`, `VISIBILITY`, `LIMIT`, `UNLIMIT` and `INSPECT` change just their own setting. `FAIL` and `TAG` record just that failure or tag, and kill just the circuits that it cuts off. `REPAIR` clears just that failure.
-- Nothing that a caller can send without signing in clears a failure, or changes a limit or which row is inspected.
+- Nothing that a caller can send without signing in clears a failure, changes a limit, or starts or moves an inspection. Only `INSPECT off` ends one.
 - A command that changes something gets `OK` only after a save has succeeded. That the save holds the change that was asked for is only tested.
 - Nobody becomes the electrician unless Stet's token check has accepted their token.
 

@@ -33,8 +33,9 @@ pub type Airfield {
   claim every method except [repair, untag, clear_outage] { @outages.has_all(old @outages) }
   // Only `set_limit` and `remove_limit`, which take an Electrician, change a limit.
   claim every method except [set_limit, remove_limit] { identical(@limits, old @limits) }
-  // Only `inspect`, which takes an Electrician, starts, moves or ends an inspection.
-  claim every method except [inspect] { @inspected == old @inspected }
+  // Only `inspect`, which takes an Electrician, starts or moves an inspection, and only
+  // `end_inspection`, which does nothing else, ends one.
+  claim every method except [inspect, end_inspection] { @inspected == old @inspected }
   // Only a ramp raises a circuit's step.
   claim every method except [ramp] {
     every circuit: Circuit { @step(circuit) <= (old self).step(circuit) }
@@ -83,12 +84,18 @@ pub fn Airfield.current_limits(self) -> Limits {
 
 // ## Inspections
 
-// With none, the inspection ends.
-pub fn Airfield.inspect(edit self, _by: Electrician, row: Row?) {
+pub fn Airfield.inspect(edit self, _by: Electrician, row: Row) {
   // The outages, the limits and the visibility stay as they were, and the judgments go by those.
   claim identical(self, Airfield { ..old self, inspected: row })
 
   @inspected = row
+}
+
+// Anyone may do this, since a row that was forgotten at full brightness could dazzle a pilot.
+pub fn Airfield.end_inspection(edit self) {
+  claim identical(self, Airfield { ..old self, inspected: none })
+
+  @inspected = none
 }
 
 // ## Outages

@@ -937,11 +937,11 @@ test "an inspected circuit with a failed regulator stays dead, and ramps up once
   })
 }
 
-test "an inspection needs the sign-in, and a badly formed one gets its own error first" {
+test "starting an inspection needs the sign-in, and a badly formed one gets its own error first" {
   with_server(() => {
     for (request, reply) in [
       ("INSPECT north", "ERR denied"),
-      ("INSPECT off", "ERR denied"),
+      ("INSPECT off", "OK"),
       ("INSPECT nowhere", "ERR missing"),
       ("INSPECT", "ERR args"),
       ("INSPECT north a", "ERR args"),

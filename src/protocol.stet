@@ -17,7 +17,7 @@ pub type Request =
   | untag(Circuit)
   | set_limit(RowLimit)
   | remove_limit(Row, LaterStart)
-  | inspect(Row?)
+  | inspect(Row)
 
 // With a forecast, the answer is for that visibility and not the reported one.
 pub type Query =
@@ -29,7 +29,11 @@ pub type Query =
   | repairs(Direction, forecast: Visibility?)
 
 // The changes that any caller may make.
-pub type Command = select(Direction?) | report_visibility(Visibility) | fail_part(Fault)
+pub type Command =
+  | select(Direction?)
+  | report_visibility(Visibility)
+  | fail_part(Fault)
+  | end_inspection
 
 // The caller gets "ERR" and the case's name.
 pub type ParseError =
@@ -66,7 +70,7 @@ pub fn parse(line: [u8]) -> Request fails ParseError {
     ["SIGNIN", token] => :sign_in(token)
     ["TAG", row, supply] => :tag(parse_circuit(row, supply))
     ["UNTAG", row, supply] => :untag(parse_circuit(row, supply))
-    ["INSPECT", "off"] => :inspect(none)
+    ["INSPECT", "off"] => :command(:end_inspection)
     ["INSPECT", row] => :inspect(parse_row(row))
     [word, ..] if is_command(word) => fail ParseError.args
     else => fail ParseError.unknown

@@ -41,7 +41,7 @@ expect parse("UNLIMIT nowhere FROM 0") fails :missing
 expect parse("UNLIMIT") fails :args
 
 expect parse("INSPECT north") == :inspect(:north)
-expect parse("INSPECT off") == :inspect(none)
+expect parse("INSPECT off") == :command(:end_inspection)
 expect parse("INSPECT {each("nowhere", "OFF", "09")}") fails :missing
 expect parse("INSPECT {each("", "north a", "off north", "nowhere a")}") fails :args
 

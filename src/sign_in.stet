@@ -4,8 +4,8 @@ import settings
 import server/auth_throttle
 import server/config
 
-// Only the right token gives one of these. A repair needs one, as does a change to a tag, a limit
-// or an inspection.
+// Only the right token gives one of these. It takes one to report a repair, to change a tag or a
+// limit, and to inspect a row.
 pub check Electrician {}
 
 // If the variable isn't set, nobody can sign in.

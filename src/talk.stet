@@ -135,10 +135,12 @@ fn Session.respond(edit self, request: Request, socket: net.Conn, tokens: config
     request == :remove_limit(row, from) and (old @electrician) is not none
   }
 
-  // An inspection starts, moves or ends only as the electrician asks.
+  // An inspection starts or moves only as the electrician asks, and ends only when someone asks.
   claim before Airfield.inspect(_, _, row) {
     request == :inspect(row) and (old @electrician) is not none
   }
+
+  claim before Airfield.end_inspection(_) { request == :command(:end_inspection) }
 
   // A new airfield would have no tags. The exception is for the store, and not for these closures.
   claim never uses Airfield.new except [state.change, state.current]
@@ -184,12 +186,13 @@ spec fn is_effect_of(command: Command, before: Airfield, after: Airfield) -> Boo
 
   direction = if command is :select(chosen) { chosen } else { before.direction }
   visibility = if command is :report_visibility(meters) { meters } else { before.visibility }
+  inspected = if command is :end_inspection { none } else { before.inspected }
   after.direction == direction
     and after.visibility == visibility
     and identical(after.outages, before.outages)
     and keeps_steps(before, after)
     and identical(after.limits, before.limits)
-    and after.inspected == before.inspected
+    and after.inspected == inspected
 }
 
 fn obey(edit airfield: Airfield, command: Command) {
@@ -200,6 +203,9 @@ fn obey(edit airfield: Airfield, command: Command) {
 
   // Nothing that the tower can send changes a limit.
   claim identical(airfield.limits, old airfield.limits)
+
+  // Nothing that the tower can send starts or moves an inspection.
+  claim airfield.inspected is none or airfield.inspected == old airfield.inspected
 
   // Nothing that the tower can send clears a failure.
   claim airfield.outages.has_all(old airfield.outages)
@@ -215,6 +221,7 @@ fn obey(edit airfield: Airfield, command: Command) {
     :select(direction) => airfield.select(direction)
     :report_visibility(visibility) => airfield.report_visibility(visibility)
     :fail_part(fault) => airfield.fail_part(fault)
+    :end_inspection => airfield.end_inspection()
   }
 }
 
