@@ -144,6 +144,40 @@ test "the runway isn't called usable until its lights have come up" {
   })
 }
 
+// Sends a request, and returns each new pair of a state and the steps of the rows' `a` circuits, as
+// in "ramping 1111110", until they've settled. The first is from before any beat.
+fn states_after(request: Str) -> List<Text> {
+  var seen = List.filled_by(60, index => {
+    replies = send("tower", "{if index == 0 { "{request}\n" } else { "" }}STATUS\nCIRCUITS")
+    state = replies.words().filter_map(word => word.strip_prefix("state=")).join("")
+    "{state} {Row.all.map(row => Text(steps_in(replies, row.name)[..1])).join("")}"
+  })
+
+  seen.dedup()
+  seen
+}
+
+test "the tower is told `ramping` while the lights are too dim, and not while they're dimming" {
+  with_server(() => {
+    command("tower", ["SELECT 09"])
+    wait(3s)
+    expect states_after("VISIBILITY 9000")
+      == ["usable 5555550", "usable 4444440", "usable 3333330", "usable 2222220", "usable 1111110"]
+    expect states_after("VISIBILITY 799") == [
+      "ramping 1111110",
+      "ramping 2222220",
+      "ramping 3333330",
+      "ramping 4444440",
+      "usable 5555550",
+    ]
+    expect states_after("SELECT 27")
+      == List.filled_by(10, beat => "ramping {max(5 - beat, 0)}55555{max(beat - 5, 0)}")
+        + ["usable 0555555"]
+    expect states_after("SELECT off")
+      == List.filled_by(5, beat => "ramping 0" + "{5 - beat}".repeat(6)) + ["off 0000000"]
+  })
+}
+
 test "the lights aren't called off until they're out, however long the disk holds them up" {
   with_server(() => {
     command("tower", ["SELECT 09"])
@@ -879,6 +913,26 @@ test "the other rows follow the tower, and so does the inspected one once it's r
     command("electrician", ["INSPECT off"])
     wait(3s)
     check_settled([3, 3, 3, 3, 3, 3, 0])
+  })
+}
+
+test "an inspection of a runway that's in use never interrupts `usable`" {
+  with_server(() => {
+    command("electrician", ["SIGNIN {token}", "VISIBILITY 9000", "SELECT 09"])
+    wait(3s)
+    _ = send("watcher", "WATCH")
+    event = "EVENT runway=09 state=usable visibility=9000 brightness=1 09=usable 27=usable dark=0"
+      + " min09=0 min27=0"
+
+    command("electrician", ["INSPECT center"])
+    wait(3s)
+    check_settled([1, 1, 1, 5, 1, 1, 0])
+    expect events("watcher") == ["{event} inspect=center"]
+
+    command("electrician", ["INSPECT off"])
+    wait(3s)
+    check_settled([1, 1, 1, 1, 1, 1, 0])
+    expect events("watcher") == [event]
   })
 }
 
