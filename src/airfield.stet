@@ -87,6 +87,7 @@ pub fn Airfield.current_limits(self) -> Limits {
 pub fn Airfield.inspect(edit self, _by: Electrician, row: Row) {
   // The outages, the limits and the visibility stay as they were, and the judgments go by those.
   claim identical(self, Airfield { ..old self, inspected: row })
+  claim stays_usable(old self, self)
 
   @inspected = row
 }
@@ -94,6 +95,7 @@ pub fn Airfield.inspect(edit self, _by: Electrician, row: Row) {
 // Anyone may do this, since a row that was forgotten at full brightness could dazzle a pilot.
 pub fn Airfield.end_inspection(edit self) {
   claim identical(self, Airfield { ..old self, inspected: none })
+  claim stays_usable(old self, self)
 
   @inspected = none
 }
@@ -250,6 +252,7 @@ spec fn Airfield.is_opposed(self, circuit: Circuit) -> Bool {
 // Moves each circuit one step toward its target.
 pub fn Airfield.ramp(edit self) {
   claim identical(@outages, old @outages) and keeps_settings(old self, self)
+  claim stays_usable(old self, self)
 
   // **Ramping.** No circuit jumps a step, or moves away from its target.
   claim every circuit: Circuit {
@@ -308,6 +311,17 @@ spec fn Airfield.shows_light(self, row: Row) -> Bool {
   }
 }
 
+// The far approach is out, and each other circuit is either cut off, or at least as bright as the
+// visibility calls for.
+spec fn Airfield.is_lit_for(self, direction: Direction) -> Bool {
+  not @is_on(far_approach(direction)) and every circuit: Circuit {
+    if circuit.row != far_approach(direction)
+        and every outage in @outages { not cuts(outage, circuit) } {
+      @step(circuit) >= brightness.step_for(@visibility)
+    }
+  }
+}
+
 // What the tower is told about the direction that it has selected.
 pub type Verdict = off | inspecting | ramping | usable | unusable
 
@@ -330,11 +344,24 @@ pub fn Airfield.verdict(self) -> Verdict {
     (result is :unusable) == not usability.allows_landing(@outages, @current_limits(), direction)
   }
 
-  // No plane is cleared until every circuit that the judgment counted on is at its target, and
+  // No plane is cleared until every circuit that the judgment counted on is bright enough, and
   // the far approach is off. Nor is one kept waiting after that.
   claim if @direction is some(direction) {
     (result is :usable)
-      == (usability.allows_landing(@outages, @current_limits(), direction) and @is_settled())
+      == (usability.allows_landing(@outages, @current_limits(), direction)
+        and @is_lit_for(direction))
+  }
+
+  // A pilot who's cleared sees nothing at the wrong end, and no working lamp that's too dim.
+  claim every direction: Direction, lamp: Lamp {
+    if result is :usable and @direction == direction {
+      if lamp.row == far_approach(direction) {
+        @step(lamp.circuit()) == 0
+      } else {
+        usability.is_out(@outages, lamp.row, lamp.number)
+          or @step(lamp.circuit()) >= brightness.step_for(@visibility)
+      }
+    }
   }
 
   // Whatever limits were set or saved, a pilot who's cleared has some light in each row.
@@ -355,6 +382,11 @@ pub fn Airfield.verdict(self) -> Verdict {
   if not @is_steady() { return :ramping }
   if @direction is not none { return :usable }
   if @inspected is none { :off } else { :inspecting }
+}
+
+// A plane that has been cleared isn't sent around.
+spec fn stays_usable(before: Airfield, after: Airfield) -> Bool {
+  before.verdict() is not :usable or after.verdict() is :usable
 }
 
 proof fn settled_row_shows_light(airfield: Airfield, direction: Direction, row: Row) {

@@ -188,11 +188,24 @@ fn Model.state(self) -> Str {
     return if is_live { "ramping" } else { "off" }
   }
 
-  if @runway != "off" and @is_closed(@runway) { return "unusable" }
-  is_steady =
-    rows.all(row => ["a", "b"].all(supply => @step(row.name, supply) == @target(row.name, supply)))
-  if not is_steady { return "ramping" }
-  if @runway == "off" { "inspecting" } else { "usable" }
+  if @runway == "off" {
+    is_steady = rows.all(row => {
+      ["a", "b"].all(supply => @step(row.name, supply) == @target(row.name, supply))
+    })
+
+    return if is_steady { "inspecting" } else { "ramping" }
+  }
+
+  if @is_closed(@runway) { return "unusable" }
+  if @step(far_end(@runway), "a") + @step(far_end(@runway), "b") > 0 { return "ramping" }
+
+  is_too_dim = rows.filter(row => row.name != far_end(@runway)).any(row => {
+    ["a", "b"].any(
+      supply => not @is_cut(row.name, supply) and @step(row.name, supply) < @brightness()
+    )
+  })
+
+  if is_too_dim { "ramping" } else { "usable" }
 }
 
 // The airfield once this visibility has been reported.
