@@ -22,6 +22,7 @@
 16. Nothing that a caller can send without signing in starts or moves an inspection. Only `INSPECT off` ends one, and any caller may send it.
 17. Hanging up never cancels a whole line that the server has received, within the limit that README.md gives.
 18. Nothing that a caller can send without signing in clears a failure.
+19. The tower is never told `usable` while the opposite approach is alight, or while a circuit that it needs, and that isn't cut off, is below the step for the visibility.
 
 ## Other rules
 - A new airfield has its lights off, and takes the visibility as 0 until the first report. A report never expires.
@@ -30,7 +31,7 @@
 - A line with several things wrong gets `ERR args` if its words don't fit the command, and otherwise the error for its first bad word.
 - A tag, or a failed regulator or supply, cuts a live circuit at once, even if that closes the runway. When it's cleared, the circuit ramps up from 0.
 - A command that's already in effect, such as failing a failed lamp, is answered `OK`.
-- `state` is `ramping` while any circuit is off its target, even if it's only dimming. `unusable` comes before `ramping`.
+- In `state`, `unusable` comes before `ramping`.
 - Rule 15 is about `state`. `runway=off` only says that no direction is selected.
 - A row may be inspected even if both of its circuits are cut off. With no direction selected, `state` is then `inspecting`, though nothing is alight.
 - `dark` in the status line counts the whole airfield, with both approaches.

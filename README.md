@@ -72,7 +72,7 @@ A request is one line. The reply is `OK`, `OK …` or `ERR word`, and a listing 
 
 A row is judged by its limit with the greatest `FROM` that isn't above the reported visibility, from the moment that a report is accepted. The first limits are from 0.
 
-In the status line, `state` is for the tower, and is about the selected direction: `off`, `inspecting`, `ramping`, `usable` or `unusable`. With no direction selected, it's `ramping` until every circuit is at its target, and then `inspecting` if an inspection is on, or else `off`. `09` and `27` are for the electrician, and are judged even with the lights off: `usable`, `marginal` or `unusable`. Marginal is still usable, but one more failed lamp could end that. `ROWS` names those lamps as `critical`.
+In the status line, `state` is for the tower, and is about the selected direction: `off`, `inspecting`, `ramping`, `usable` or `unusable`. A direction that's within its limits is `usable` once the opposite approach is out, and every circuit that it needs is either cut off, or at or above the step for the visibility. Until then it's `ramping`. With no direction selected, it's `ramping` until every circuit is at its target, and then `inspecting` if an inspection is on, or else `off`. `09` and `27` are for the electrician, and are judged even with the lights off: `usable`, `marginal` or `unusable`. Marginal is still usable, but one more failed lamp could end that. `ROWS` names those lamps as `critical`.
 
 `min09` and `min27` say how far the weather can fall. Each is the least visibility at which that direction would be usable or marginal with today's dark lamps, or `none` if there isn't one. They don't depend on the reported visibility, or on whether the lights are on.
 
@@ -86,7 +86,7 @@ A caller may hang up without reading its replies. Every whole line that has reac
 
 - **Anyone may report the visibility, and a report never expires.** So a wrong or stale report keeps your easier limits applying, even through a restart, and the tower can be told `usable` in fog. A report only chooses among your limits, and doesn't count as changing one.
 - **An inspection doesn't light the far approach, or a circuit that's cut off.** While `09` is selected, `INSPECT approach27` gets `OK` and shows in the status line, but the row's target is 0, and likewise for `27` and `approach09`. The row comes up by itself once the tower selects its direction or `off`. So check `CIRCUITS` before you take a dark row for failed lamps.
-- **An inspection lasts until someone sends `INSPECT off`,** through a hang-up or a restart, and the tower's `SELECT off` doesn't put it out. Anyone may send that, even while you're walking the row. Starting or ending one on a runway that's in use turns the tower's `usable` into `ramping` while the row moves.
+- **An inspection lasts until someone sends `INSPECT off`,** through a hang-up or a restart, and the tower's `SELECT off` doesn't put it out. Anyone may send that, even while you're walking the row. The tower is still told `usable` while a row is brighter than the visibility calls for, so it has to watch for `inspect` in the status line.
 - **Each row is judged alone,** by its own limits, and there's no limit on the airfield as a whole. Neighbors are the lamps that follow one another on the ground along one row. An edge lamp and a threshold lamp give a pilot different signals, so they aren't neighbors, even at a corner. `threshold09 12` and `north 1` stand 2 m apart, and the runway stays open with both failed.
 - **There is one electrician.** Several tokens are all that one person's, and any of them takes off any tag. So never give a token to a second person who works on the circuits: one's `UNTAG` would let a circuit go live under the other.
 - **`marginal` warns of lamps only,** and not of a regulator, a supply or a tag. Under the first limits, any one of those takes a direction straight from `usable` to `unusable`. Nor does it warn of falling visibility, so watch `min09` and `min27` for that.
@@ -120,7 +120,8 @@ A caller may hang up without reading its replies. Every whole line that has reac
 - A row is called unusable exactly when it's over one of its limits, and a direction exactly when a row that it needs is. Each dark lamp counts once, and neighbors are the lamps next to each other along one row, whichever circuits feed them. Lamps in different rows are never neighbors, however close they stand.
 - A row that's wholly dark is unusable, and so is each direction that needs it, whatever limits were set or saved. When the tower is told `usable`, each row that it needs has a lamp alight.
 - A row or a direction that's within its limits is called marginal exactly when one more failed lamp could close it. A row's critical lamps are just those that would.
-- The tower's `state` is `usable` exactly when its direction is within the limits and every circuit is at its target.
+- The tower's `state` is `usable` exactly when its direction is within the limits, the opposite approach is out, and every circuit that it needs is either cut off, or at or above the step for the visibility.
+- Neither an inspection, nor the end of one, nor a beat of the ramp ever takes `usable` away.
 - `state` is `inspecting` exactly when no direction is selected, an inspection is on and every circuit is at its target.
 - `state` is `off` exactly when there's no direction and no inspection, and every circuit is dead, so never while a lamp is alight. `runway=off` only says that no direction is selected.
 - An inspection never changes the reply to `ROWS` or `REPAIRS`.

@@ -322,6 +322,12 @@ spec fn Airfield.is_lit_for(self, direction: Direction) -> Bool {
   }
 }
 
+// A circuit that's too bright, as in an inspection or while it dims, doesn't hold up a landing.
+fn Airfield.is_ready(self, circuit: Circuit, direction: Direction) -> Bool {
+  if not circuit.row.serves(direction) { return @step(circuit) == 0 }
+  not can_energize(@outages, circuit) or @step(circuit) >= @brightness()
+}
+
 // What the tower is told about the direction that it has selected.
 pub type Verdict = off | inspecting | ramping | usable | unusable
 
@@ -371,16 +377,16 @@ pub fn Airfield.verdict(self) -> Verdict {
     }
   } by {
     usability.needed_row_has_a_lamp(@outages, @current_limits(), direction, row)
-    settled_row_shows_light(self, direction, row)
+    lit_row_shows_light(self, direction, row)
   }
 
-  if @direction is some(direction)
-      and not usability.is_usable(@outages, @current_limits(), direction) {
-    return :unusable
+  if @direction is some(direction) {
+    if not usability.is_usable(@outages, @current_limits(), direction) { return :unusable }
+    is_lit = layout.all_circuits().all(circuit => @is_ready(circuit, direction))
+    return if is_lit { :usable } else { :ramping }
   }
 
   if not @is_steady() { return :ramping }
-  if @direction is not none { return :usable }
   if @inspected is none { :off } else { :inspecting }
 }
 
@@ -389,8 +395,8 @@ spec fn stays_usable(before: Airfield, after: Airfield) -> Bool {
   before.verdict() is not :usable or after.verdict() is :usable
 }
 
-proof fn settled_row_shows_light(airfield: Airfield, direction: Direction, row: Row) {
-  require airfield.is_settled(), airfield.direction == direction, row != far_approach(direction)
+proof fn lit_row_shows_light(airfield: Airfield, direction: Direction, row: Row) {
+  require airfield.is_lit_for(direction), row != far_approach(direction)
   require not usability.is_wholly_dark(airfield.outages, row)
 
   claim airfield.shows_light(row)

@@ -146,9 +146,9 @@ test "the runway isn't called usable until its lights have come up" {
 
 // Sends a request, and returns each new pair of a state and the steps of the rows' `a` circuits, as
 // in "ramping 1111110", until they've settled. The first is from before any beat.
-fn states_after(request: Str) -> List<Text> {
+fn states_after(request: Str, caller: Str = "tower") -> List<Text> {
   var seen = List.filled_by(60, index => {
-    replies = send("tower", "{if index == 0 { "{request}\n" } else { "" }}STATUS\nCIRCUITS")
+    replies = send(caller, "{if index == 0 { "{request}\n" } else { "" }}STATUS\nCIRCUITS")
     state = replies.words().filter_map(word => word.strip_prefix("state=")).join("")
     "{state} {Row.all.map(row => Text(steps_in(replies, row.name)[..1])).join("")}"
   })
@@ -867,7 +867,8 @@ fn check_settled(row_steps: [Int; 7]) {
   }
 }
 
-// Checks that a row goes through these steps, and that the state is `ramping` until the last.
+// Checks that a row goes through these steps, and that the state is `ramping` until the last, with
+// no direction selected.
 fn check_ramp(row: Str, expected: [Int]) {
   pairs = expected.map(step => "{step} {step}")
   var seen = List.filled_by(30, _ => {
@@ -899,8 +900,15 @@ test "an inspection ramps one row up, and the lights aren't called off until it'
 
 test "the other rows follow the tower, and so does the inspected one once it's released" {
   with_server(() => {
-    command("electrician", ["SIGNIN {token}", "VISIBILITY 6000", "SELECT 09", "INSPECT center"])
-    check_ramp("center", [2, 3, 4, 5])
+    command("electrician", ["SIGNIN {token}", "VISIBILITY 6000"])
+    expect states_after("SELECT 09\nINSPECT center", caller: "electrician") == [
+      "ramping 0000000",
+      "usable 1111110",
+      "usable 1112110",
+      "usable 1113110",
+      "usable 1114110",
+      "usable 1115110",
+    ]
     check_settled([1, 1, 1, 5, 1, 1, 0])
     expect send("tower", "STATUS")
       == "OK runway=09 state=usable visibility=6000 brightness=1 09=usable 27=usable dark=0"
