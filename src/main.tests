@@ -816,6 +816,26 @@ test "a wrong token closes the connection" {
   })
 }
 
+fn with_token(secret: Str, scenario: fn()) {
+  scenarios.run(
+    main,
+    settings: ["--listen", "127.0.0.1:8090", "ELECTRICIAN_TOKENS=nikos:{secret}"],
+    scenario,
+  )
+}
+
+test "a token may have spaces in it, which count exactly, and those around it don't count" {
+  with_token("correct horse battery staple", () => {
+    expect send("electrician", "SIGNIN") == "ERR args"
+    command("electrician", ["SIGNIN correct horse battery staple", "TAG north a"])
+    command("spaced", ["SIGNIN  correct horse battery staple "])
+    for wrong in ["correct horse", "correct  horse battery staple"] {
+      reply = write_bytes(wrong, "SIGNIN {wrong}\n", 1s)
+      expect reply.bytes() == "ERR token\n" and reply.is_closed()
+    }
+  })
+}
+
 test "with no token set, nobody can sign in, change a limit or report a repair" {
   scenarios.run(main, settings: ["--listen", "127.0.0.1:8090"], () => {
     expect send("tower", "LIMIT north 8 2") == "ERR denied"
