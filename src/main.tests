@@ -836,6 +836,38 @@ test "a token may have spaces in it, which count exactly, and those around it do
   })
 }
 
+table TokenPart | text: Str {
+  word          | "horse"
+  command       | "SIGNIN"
+  accented      | "νησί"
+  punctuation   | ":=/#"
+  space         | " "
+  tab           | "\t"
+  hard_space    | "\u{a0}"
+}
+
+type Blank = TokenPart where it is :space | :tab
+
+fn joined(parts: [TokenPart]) -> Text { parts.map(part => part.text).join("") }
+
+test "the token that was set signs in, whatever is in it or around it, and no other does" (
+  parts: [TokenPart; 6],
+  other_parts: [TokenPart; 6],
+  blanks: [Blank; 3],
+) {
+  secret = Text("{joined(parts)}x{joined(other_parts)}".trim())
+  with_token(secret, () => {
+    line = "{blanks[0].text}SIGNIN {blanks[1].text}{secret}{blanks[2].text}"
+    command("electrician", [line, "TAG north a"])
+
+    collapsed = secret.words().list().join(" ")
+    for index, guess in [collapsed, Text(secret.cut(' ').0), "{secret} x"] {
+      expect send("guess-{index}", "SIGNIN {guess}")
+        == if guess == secret { "OK" } else { "ERR token" }
+    }
+  })
+}
+
 test "with no token set, nobody can sign in, change a limit or report a repair" {
   scenarios.run(main, settings: ["--listen", "127.0.0.1:8090"], () => {
     expect send("tower", "LIMIT north 8 2") == "ERR denied"
