@@ -39,4 +39,6 @@
 - After a restart, each circuit carries on from its saved step.
 - A watcher that falls behind skips to the latest status. A caller whose connection stays full of unread lines for a minute is dropped, and since it hasn't hung up, its later lines aren't obeyed. An event never comes in the middle of a listing.
 - A quiet connection is kept open, but a line that has begun has to end within 30 seconds. When the server is full, one that has never sent a line may lose its place to a new caller.
+- The server won't start if a token has a tab or a line break in it, or spaces around it. One with a comma or a quote has to be set as JSON, as in `{"one, two":"nikos"}`.
+- A connection whose first line looks like a web browser's is closed with no reply, even if it's a `SIGNIN` with a token such as `word HTTP/1.1`.
 - Commands and names are case-sensitive.

@@ -57,7 +57,7 @@ A request is one line. The reply is `OK`, `OK …` or `ERR word`, and a listing 
 | `LIMIT row total together` | Sets how many of the row's lamps may be dark in all, and how many next to each other. `total` has to be less than the row's number of lamps, and `together` may equal it. For the electrician only |
 | `LIMIT row total together FROM meters` | The same, for a limit that starts at that visibility, from 0 to 9999. It replaces any that the row has from exactly there. Plain `LIMIT` means `FROM 0` |
 | `UNLIMIT row FROM meters` | Removes that limit, if there is one. `meters` is 1 to 9999, so every row keeps a limit from 0. For the electrician only |
-| `SIGNIN token` | Makes this connection the electrician's |
+| `SIGNIN token` | Makes this connection the electrician's. The token is the rest of the line, without the white space around it, and spaces inside it count exactly. The longest that fits on a line has 1,017 bytes |
 | `TAG row a`, `UNTAG row a` | Hangs a maintenance tag on a circuit, or takes it off. For the electrician only |
 | `INSPECT row` | Turns one row up to step 5, in place of any other that's inspected. For the electrician only |
 | `INSPECT off` | Ends the inspection. Any caller may send it |

@@ -836,17 +836,35 @@ test "a token may have spaces in it, which count exactly, and those around it do
   })
 }
 
+test "the longest token that fits on a line has 1,017 bytes" {
+  longest = "x".repeat(1_017)
+  with_token(longest, () => {
+    command("electrician", ["SIGNIN {longest}", "SIGNIN {longest}\r"])
+    expect send("electrician", "SIGNIN {longest}x") == "ERR long"
+  })
+}
+
+test "the server won't start with a tab in a token" {
+  scenarios.run(main, autostart: false, settings: ["--listen", "127.0.0.1:8090"], () => {
+    since = checkpoint()
+    start(["ELECTRICIAN_TOKENS=nikos:correct\thorse"])
+    expect since.exit_codes() == [2]
+  })
+}
+
 table TokenPart | text: Str {
   word          | "horse"
   command       | "SIGNIN"
   accented      | "νησί"
   punctuation   | ":=/#"
   space         | " "
-  tab           | "\t"
   hard_space    | "\u{a0}"
 }
 
-type Blank = TokenPart where it is :space | :tab
+table Blank | text: Str {
+  space     | " "
+  tab       | "\t"
+}
 
 fn joined(parts: [TokenPart]) -> Text { parts.map(part => part.text).join("") }
 
@@ -861,7 +879,12 @@ test "the token that was set signs in, whatever is in it or around it, and no ot
     command("electrician", [line, "TAG north a"])
 
     collapsed = secret.words().list().join(" ")
-    for index, guess in [collapsed, Text(secret.cut(' ').0), "{secret} x"] {
+    for index, guess in [
+      collapsed,
+      secret.replace(" ", "\t"),
+      Text(secret.cut(' ').0),
+      "{secret} x",
+    ] {
       expect send("guess-{index}", "SIGNIN {guess}")
         == if guess == secret { "OK" } else { "ERR token" }
     }

@@ -67,7 +67,8 @@ pub fn parse(line: [u8]) -> Request fails ParseError {
     ["FAIL", ..] => :command(:fail_part(parse_part(words[1..])))
     ["REPAIR", ..] => :repair(parse_part(words[1..]))
     ["WATCH"] => :watch
-    ["SIGNIN", token] => :sign_in(token)
+    // A token may have white space in it, so it's the rest of the line and not a word.
+    ["SIGNIN", _, ..] => :sign_in(text.trim().trim_prefix("SIGNIN").trim())
     ["TAG", row, supply] => :tag(parse_circuit(row, supply))
     ["UNTAG", row, supply] => :untag(parse_circuit(row, supply))
     ["INSPECT", "off"] => :command(:end_inspection)
