@@ -1,8 +1,5 @@
 # Notes
 
-## Open questions about the spec
-**What should an inspection of one approach do while the opposite direction is selected?** The ticket gives the row step 5 "whatever the tower has selected", but `SELECT 09` with `INSPECT approach27` would break rule 1. For now the tower wins, whichever came first: both commands get `OK` and the inspection stays on, but its row's target is 0 until the tower selects `27` or `off`. That holds even if `approach09` is wholly cut off, since a lit runway with only its far approach on would invite a plane to the wrong end. Would you rather have the `INSPECT` refused, or ended by the `SELECT`?
-
 ## What must always hold
 1. The approach lights for opposite directions are never on together, not even while one set fades.
 2. A circuit that's tagged stays dead until the electrician takes the tag off, whatever the tower does, and through an inspection or a restart.
@@ -23,6 +20,7 @@
 17. Hanging up never cancels a whole line that the server has received, within the limit that README.md gives.
 18. Nothing that a caller can send without signing in clears a failure.
 19. The tower is never told `usable` while the opposite approach is alight, or while a circuit that it needs, and that isn't cut off, is below the step for the visibility.
+20. An inspection of the far approach gets `OK` and stays on, with target 0 until the tower selects that direction or `off`. That holds whichever came first, and even if the selected approach is wholly cut off.
 
 ## Other rules
 - A new airfield has its lights off, and takes the visibility as 0 until the first report. A report never expires.

@@ -40,3 +40,7 @@ The six cases above are still open. These are new:
 6. **A token with a space in it can never sign in.** With `ELECTRICIAN_TOKENS='nikos:correct horse battery staple'`, the server starts with no warning about it, and `SIGNIN correct horse battery staple` gets `ERR args`, so nothing can be tagged. I don't count it, since README.md asks for a random token, and the first sign-in shows the trouble. Should the server refuse to start?
 
 Two things about watchers are looser than they read. One that falls behind skips ahead only once its connection is full, so a paused one read 1,000 old `usable` events before `unusable`. And when one caller fails a lamp just as another repairs it, a watcher often hears of neither. Neither left a watcher with the wrong last status.
+
+## 2027-01-08, the owner's decisions
+
+All twelve cases above are settled. The first review's 2, 3 and 6, and the second's 2 and 6, were faults and are fixed. In the second's 4, better visibility no longer interrupts `usable`, but worse visibility does while the lights are too dim. The rest stay as built, and the first review's 4 is now rule 20 in NOTES.md.
