@@ -9,7 +9,7 @@ A TCP server that plays a runway's lighting regulators and lamps for a tower pan
 
 Everything is saved in the `--data` folder. If that's missing or empty, the server starts a new airfield with no tags. So after the first run, set `DATA_THERE=1`, and it refuses to start instead. Data from a version with one limit to a row still opens, and those limits start from 0. That version can't open the data once this one has saved a change, so keep a copy if you may go back. Likewise, data from before `INSPECT` opens with no inspection, and those versions refuse data that holds one.
 
-Repairs, tags, limits and inspections need the token. With no token set, nobody can report a repair, change a limit, start an inspection, hang a tag or take one off. Anyone who can reach the port can do all the rest, and nothing is encrypted, so keep it on a network that you trust.
+It takes the token to report a repair, change a limit, inspect a row, hang a tag or take one off. So with no token set, nobody can report a repair or do any of the others. Anyone who can reach the port can do all the rest, and nothing is encrypted, so keep it on a network that you trust.
 
 Connect with any line-based client, such as `nc 127.0.0.1 9000`. The lines marked `>` are yours:
 
@@ -143,9 +143,9 @@ The proofs take the layout, the first limits and the brightness bands as given, 
 
 - **The protocol:** reading commands, handing each to the store, handing the right visibility's limits to `09`, `27`, `ROWS`, `LIMITS` and `REPAIRS` (with or without `AT`), the wording of replies and errors, the status line's `dark` total, and the half-second beat. Drawn runs of commands and restarts are checked against a plain model in src/model.tests, which shares no code with the server.
 - **Inspections:** that one leaves the status line's `09`, `27`, `dark`, `min09` and `min27` alone.
-- **Signing in:** reading the tokens, that a right one is accepted, and that one token can take off another's tag.
+- **Signing in:** reading the tokens, that a right one is accepted with any spaces in it, and that one token can take off another's tag.
 - **Restarts:** a confirmed tag, untag, limit, removal of a limit, `INSPECT`, failure or repair survives crashes, power failures and failed writes. That relies on the disk keeping what it has saved. If a data file is cut short after a crash, the server can start without its latest changes, even tags, and may not say so.
 - **Older data:** what an earlier version saved still opens, and a saved total of a whole row counts as one less. test/old_data, test/single_limit_data and test/no_inspection_data have such data.
 - **Events:** a watcher hears of each change of status, even while its own commands wait for the disk. One that stops reading holds nobody up, and no event splits a listing.
-- **Hang-ups:** drawn batches have the same effect whether the caller hangs up or stays, and a shutdown finishes one that's under way. test/hang_ups.stet sends the built server 60 lines of the greatest length, and hangs up.
+- **Hang-ups:** drawn batches have the same effect whether the caller hangs up or stays, and a shutdown finishes one that's under way, if that takes no more than about three seconds. test/hang_ups.stet sends the built server 60 lines of the greatest length, and hangs up.
 - **Connections:** callers acting at once, the limits on a line's length and time, and shutdown. The scripts in test/ run the built server with 200 watchers and 35 limits, and until it's full.

@@ -8,6 +8,7 @@ import server/listener { EndReason }
 pub const read_ahead_size = 64 << 10
 
 // Call this before each reply. Linux keeps unread input through a reset, but a system needn't.
+// A caller that waits for each reply leaves the buffer empty, and so costs no system call here.
 pub fn read_ahead(edit connection: listener.Connection) {
   while 0 < connection.buffered_size() < read_ahead_size
       and Net.peek(connection.socket) is :has_input {
