@@ -145,7 +145,7 @@ The proofs take the layout, the first limits and the brightness bands as given, 
 - **Inspections:** that one leaves the status line's `09`, `27`, `dark`, `min09` and `min27` alone.
 - **Signing in:** reading the tokens, that a right one is accepted with any spaces in it, and that one token can take off another's tag.
 - **Restarts:** a confirmed tag, untag, limit, removal of a limit, `INSPECT`, failure or repair survives crashes, power failures and failed writes. That relies on the disk keeping what it has saved. If a data file is cut short after a crash, the server can start without its latest changes, even tags, and may not say so.
-- **Older data:** what an earlier version saved still opens, and a saved total of a whole row counts as one less. test/old_data, test/single_limit_data and test/no_inspection_data have such data.
+- **Older data:** what an earlier version saved still opens, and a saved total of a whole row counts as one less. test/old_data has three sets of such data.
 - **Events:** a watcher hears of each change of status, even while its own commands wait for the disk. One that stops reading holds nobody up, and no event splits a listing.
 - **Hang-ups:** drawn batches have the same effect whether the caller hangs up or stays, and a shutdown finishes one that's under way, if that takes no more than about three seconds. test/hang_ups.stet sends the built server 60 lines of the greatest length, and hangs up.
 - **Connections:** callers acting at once, the limits on a line's length and time, and shutdown. The scripts in test/ run the built server with 200 watchers and 35 limits, and until it's full.

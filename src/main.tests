@@ -6,55 +6,12 @@ import server/scenarios {
 }
 import ./layout { Direction, Row, Supply }
 import ./model { Model }
+import ./scenes/helpers {
+  check_closes, check_settled, check_stays_open, command, events, is_dropped_within, limits_of,
+  other_token, send, status, steps, steps_in, survey, token, with_server,
+}
 
 with scenarios
-
-const token = "0123456789abcdef0123456789abcdef"
-const other_token = "fedcba9876543210fedcba9876543210"
-
-fn with_server(scenario: fn()) {
-  scenarios.run(
-    main,
-    settings: [
-      "--listen",
-      "127.0.0.1:8090",
-      "ELECTRICIAN_TOKENS=nikos:{token},eleni:{other_token}",
-    ],
-    scenario,
-  )
-}
-
-// Sends a request on the named connection, which stays open. Returns the reply, which is empty if
-// there wasn't one.
-fn send(connection: Str, request: Str) -> Text {
-  write_bytes(connection, "{request}\n", 10s).bytes().utf8_lossy().trim_end()
-}
-
-// Sends requests that all have to be accepted.
-fn command(connection: Str, requests: [Str]) {
-  for request in requests { expect send(connection, request) == "OK" }
-}
-
-// Returns one field of the reply to STATUS.
-fn status(field: Str) -> Text {
-  reply = send("status", "STATUS")
-  reply.words().filter_map(word => word.strip_prefix("{field}=")).join(" ")
-}
-
-// Returns the steps of a row's two circuits, as in "3 3", from a reply to CIRCUITS.
-fn steps_in(listing: Str, row: Str) -> Text {
-  lines = listing.lines().filter(line => line.starts_with("{row} "))
-  lines.filter_map(line => line.words().get(2)?.trim_prefix("step=")).join(" ")
-}
-
-fn steps(row: Str) -> Text { steps_in(send("status", "CIRCUITS"), row) }
-
-// Returns one row's lines from the reply to LIMITS, which has to have this many in all.
-fn limits_of(connection: Str, row: Str, in_all: Int) -> List<Text> {
-  lines = send(connection, "LIMITS").lines().map(line => Text(line))
-  expect lines[0] == "OK {in_all}" and lines.size == in_all + 1
-  lines.filter(line => line.starts_with("{row} "))
-}
 
 // ## Brightness
 
@@ -228,16 +185,13 @@ test "only the electrician can reopen a runway by reporting a repair" {
   with_server(() => {
     command("electrician", ["SIGNIN {token}"])
     command("tower", ["SELECT 09", "FAIL LAMP north 7", "FAIL LAMP north 8"])
-    for (request, reply) in [
+    check_stays_open("tower", [
       ("REPAIR LAMP north 8", "ERR denied"),
       ("REPAIR REGULATOR north a", "ERR denied"),
       ("REPAIR SUPPLY b", "ERR denied"),
       ("REPAIR LAMP north 32", "ERR missing"),
       ("REPAIR LAMP north", "ERR args"),
-    ] {
-      received = write_bytes("tower", "{request}\n", 1s)
-      expect received.bytes() == "{reply}\n" and not received.is_closed()
-    }
+    ])
 
     wait(3s)
     expect send("tower", "REPAIRS 09") == "OK 1\nREPAIR LAMP north 8"
@@ -382,23 +336,19 @@ test "the highest limits don't excuse a black runway" {
   })
 }
 
-// An earlier version saved these after LIMIT north 31 31, LIMIT south 9 3, TAG north a and
-// FAIL REGULATOR north b. The empty space at the end of its log has been cut off.
-const old_start: [u8] = embed "../test/old_data/state.0"
-const old_log: [u8] = embed "../test/old_data/state.1"
-const old_end: [u8] = embed "../test/old_data/state.end"
-
-fn with_data(first: [u8], log: [u8], end: [u8], scenario: fn()) {
-  scenarios.run(
-    main,
-    settings: ["--listen", "127.0.0.1:8090", "ELECTRICIAN_TOKENS=nikos:{token}"],
-    files: [("data/state.0", first), ("data/state.1", log), ("data/state.end", end)],
-    scenario,
-  )
+// Each set is a data folder that an earlier version saved. The empty space at the end of its log
+// has been cut off.
+fn with_data(set: [(Str, [u8])], scenario: fn()) {
+  paths = set.map(file => "data/{file.0}")
+  with_server(files: List.filled_by(set.size, at => (paths[at][..], set[at].1)), scenario)
 }
 
+// Saved while a total could be a whole row, after LIMIT north 31 31, LIMIT south 9 3, TAG north a
+// and FAIL REGULATOR north b.
+const whole_row_total = embed "../test/old_data/whole_row_total/"
+
 test "a saved total of a whole row counts as one less, and all else that was saved is kept" {
-  with_data(old_start, old_log, old_end, () => {
+  with_data(whole_row_total, () => {
     rows = send("tower", "ROWS").lines().map(line => Text(line))
     expect rows.has("north unusable dark=31/30 together=31/31")
     expect rows.has("south usable dark=0/9 together=0/3")
@@ -419,14 +369,12 @@ test "a saved total of a whole row counts as one less, and all else that was sav
   })
 }
 
-// The last version with one limit to a row saved these after LIMIT south 9 3, TAG north a and
-// VISIBILITY 6000. Its log has been cut off in the same way.
-const single_limit_start: [u8] = embed "../test/single_limit_data/state.0"
-const single_limit_log: [u8] = embed "../test/single_limit_data/state.1"
-const single_limit_end: [u8] = embed "../test/single_limit_data/state.end"
+// Saved by the last version with one limit to a row, after LIMIT south 9 3, TAG north a and
+// VISIBILITY 6000.
+const single_limit = embed "../test/old_data/single_limit/"
 
 test "data that has one limit to a row still opens" {
-  with_data(single_limit_start, single_limit_log, single_limit_end, () => {
+  with_data(single_limit, () => {
     expect status("visibility") == "6000"
     expect limits_of("tower", "south", in_all: 7) == ["south from=0 total=9 together=3 applies=yes"]
     expect send("tower", "ROWS").lines().has("south usable dark=0/9 together=0/3")
@@ -435,14 +383,12 @@ test "data that has one limit to a row still opens" {
   })
 }
 
-// The last version without inspections saved these after LIMIT north 16 1 FROM 1500,
-// VISIBILITY 2000 and SELECT 27. Its log has been cut off in the same way.
-const no_inspection_start: [u8] = embed "../test/no_inspection_data/state.0"
-const no_inspection_log: [u8] = embed "../test/no_inspection_data/state.1"
-const no_inspection_end: [u8] = embed "../test/no_inspection_data/state.end"
+// Saved by the last version without inspections, after LIMIT north 16 1 FROM 1500, VISIBILITY 2000
+// and SELECT 27.
+const no_inspection = embed "../test/old_data/no_inspection/"
 
 test "data from before inspections opens with none" {
-  with_data(no_inspection_start, no_inspection_log, no_inspection_end, () => {
+  with_data(no_inspection, () => {
     expect limits_of("tower", "north", in_all: 8) == [
       "north from=0 total=4 together=1 applies=no",
       "north from=1500 total=16 together=1 applies=yes",
@@ -549,7 +495,7 @@ test "a row may have five limits, and `order` comes before `many`" {
 
 test "a badly formed line gets its own error, then `denied`, and neither changes a limit" {
   with_server(() => {
-    for (request, reply) in [
+    check_stays_open("caller", [
       ("LIMIT north 1 1 FROM 800", "ERR denied"),
       ("UNLIMIT north FROM 800", "ERR denied"),
       ("LIMIT north 31 1 FROM 800", "ERR range"),
@@ -560,10 +506,7 @@ test "a badly formed line gets its own error, then `denied`, and neither changes
       ("LIMIT north 5 1 AT 800", "ERR args"),
       ("LIMITS north", "ERR args"),
       ("UNLIMIT nowhere FROM 800", "ERR missing"),
-    ] {
-      received = write_bytes("caller", "{request}\n", 1s)
-      expect received.bytes() == "{reply}\n" and not received.is_closed()
-    }
+    ])
 
     expect send("caller", "LIMITS").lines()[..2]
       == ["OK 7", "approach09 from=0 total=4 together=1 applies=yes"]
@@ -626,15 +569,6 @@ test "a direction is marginal before it closes, even with the lights off" {
     expect send("tower", "ROWS")
       .ends_with("approach27 marginal dark=1/4 together=1/1 critical=11,13")
   })
-}
-
-// Returns the events that have arrived, waiting a second for more.
-fn events(connection: Str) -> List<Text> {
-  write_bytes_until(connection, "", 1s, _ => false)
-    .bytes()
-    .utf8_lossy()
-    .lines()
-    .map(line => copy line)
 }
 
 test "a watcher who has been quiet for hours is told of each change, and can still send commands" {
@@ -810,35 +744,25 @@ test "one token can take off another's tag, and the other tags stay on" {
 test "a wrong token closes the connection" {
   with_server(() => {
     command("electrician", ["SIGNIN {token}", "TAG north a"])
-    reply = write_bytes("tower", "SIGNIN guess\nUNTAG north a\n", 1s)
-    expect reply.bytes() == "ERR token\n" and reply.is_closed()
+    check_closes("tower", "SIGNIN guess\nUNTAG north a", "ERR token")
     expect send("status", "CIRCUITS").count("tagged=yes") == 1
   })
 }
 
-fn with_token(secret: Str, scenario: fn()) {
-  scenarios.run(
-    main,
-    settings: ["--listen", "127.0.0.1:8090", "ELECTRICIAN_TOKENS=nikos:{secret}"],
-    scenario,
-  )
-}
-
 test "a token may have spaces in it, which count exactly, and those around it don't count" {
-  with_token("correct horse battery staple", () => {
+  with_server(tokens: "nikos:correct horse battery staple", () => {
     expect send("electrician", "SIGNIN") == "ERR args"
     command("electrician", ["SIGNIN correct horse battery staple", "TAG north a"])
     command("spaced", ["SIGNIN  correct horse battery staple "])
     for wrong in ["correct horse", "correct  horse battery staple"] {
-      reply = write_bytes(wrong, "SIGNIN {wrong}\n", 1s)
-      expect reply.bytes() == "ERR token\n" and reply.is_closed()
+      check_closes(wrong, "SIGNIN {wrong}", "ERR token")
     }
   })
 }
 
 test "the longest token that fits on a line has 1,017 bytes" {
   longest = "x".repeat(1_017)
-  with_token(longest, () => {
+  with_server(tokens: "nikos:{longest}", () => {
     command("electrician", ["SIGNIN {longest}", "SIGNIN {longest}\r"])
     expect send("electrician", "SIGNIN {longest}x") == "ERR long"
   })
@@ -874,7 +798,7 @@ test "the token that was set signs in, whatever is in it or around it, and no ot
   blanks: [Blank; 3],
 ) {
   secret = Text("{joined(parts)}x{joined(other_parts)}".trim())
-  with_token(secret, () => {
+  with_server(tokens: "nikos:{secret}", () => {
     line = "{blanks[0].text}SIGNIN {blanks[1].text}{secret}{blanks[2].text}"
     command("electrician", [line, "TAG north a"])
 
@@ -932,15 +856,6 @@ test "whatever fails, a tag that was confirmed keeps its circuit dead" {
 }
 
 // ## Inspections
-
-// Checks that both circuits of each row have settled at its step, in the order of Row.all.
-fn check_settled(row_steps: [Int; 7]) {
-  listing = send("status", "CIRCUITS")
-  for circuit in layout.all_circuits() {
-    step = row_steps[Int(circuit.row)]
-    expect listing.contains("{circuit.row.name} {circuit.supply.name} step={step} target={step} ")
-  }
-}
 
 // Checks that a row goes through these steps, and that the state is `ramping` until the last, with
 // no direction selected.
@@ -1076,16 +991,13 @@ test "an inspected circuit with a failed regulator stays dead, and ramps up once
 
 test "starting an inspection needs the sign-in, and a badly formed one gets its own error first" {
   with_server(() => {
-    for (request, reply) in [
+    check_stays_open("caller", [
       ("INSPECT north", "ERR denied"),
       ("INSPECT off", "OK"),
       ("INSPECT nowhere", "ERR missing"),
       ("INSPECT", "ERR args"),
       ("INSPECT north a", "ERR args"),
-    ] {
-      received = write_bytes("caller", "{request}\n", 1s)
-      expect received.bytes() == "{reply}\n" and not received.is_closed()
-    }
+    ])
 
     expect status("state") == "off" and not send("caller", "STATUS").contains("inspect")
   })
@@ -1163,9 +1075,6 @@ test "whatever fails, an inspection that was confirmed is kept, and so is its en
   })
 }
 
-// Everything that the electrician can see of the airfield, with the lights off.
-fn survey(connection: Str) -> Text { send(connection, "ROWS\nLIMITS\nCIRCUITS") }
-
 test "whatever fails, a confirmed limit, failure, repair or untag is kept, and nothing else changes" {
   (request, undo) = each(
     ("LIMIT south 9 3", "LIMIT south 6 2"),
@@ -1200,8 +1109,7 @@ test "whatever fails, a confirmed limit, failure, repair or untag is kept, and n
 test "a bad argument is refused, and a line that isn't a command closes the connection" {
   with_server(() => {
     expect send("tower", "VISIBILITY fog") == "ERR range"
-    reply = write_bytes("tower", "HELLO\nVISIBILITY 9000\n", 1s)
-    expect reply.bytes() == "ERR unknown\n" and reply.is_closed()
+    check_closes("tower", "HELLO\nVISIBILITY 9000", "ERR unknown")
     expect send("long", "VISIBILITY {"0".repeat(2_000)}9") == "ERR long"
     expect status("visibility") == "0"
   })
@@ -1221,11 +1129,6 @@ test "a line may have 1,024 bytes, and no more" {
     expect send("tower", "VISIBILITY 8".pad_end(1_025)) == "ERR long"
     expect status("visibility") == "7"
   })
-}
-
-// Sends part of a line, listens for this long, and says whether the server has hung up.
-fn is_dropped_within(connection: Str, part: Str, time: Duration) -> Bool {
-  write_bytes_until(connection, part, time, _ => false).is_closed()
 }
 
 test "a line that has begun has 30 seconds to end, whatever else is sent in that time" {

@@ -1,0 +1,102 @@
+// What the tests in this folder share. Each runs the real main on a simulated network, disk and
+// clock, and talks to it as a panel would.
+import server/scenarios { write_bytes, write_bytes_until }
+import ../layout
+import ../main
+
+// ## Starting the server
+
+pub const token = "0123456789abcdef0123456789abcdef"
+pub const other_token = "fedcba9876543210fedcba9876543210"
+
+const both_tokens: Text = "nikos:{token},eleni:{other_token}"
+
+// `tokens` is ELECTRICIAN_TOKENS, and `files` is what the disk starts with.
+pub fn with_server(tokens: Str = both_tokens, files: [(Str, [u8])] = [], scenario: fn()) {
+  scenarios.run(
+    main.main,
+    settings: ["--listen", "127.0.0.1:8090", "ELECTRICIAN_TOKENS={tokens}"],
+    files: files,
+    scenario,
+  )
+}
+
+// ## Sending
+
+// Sends a request on the named connection, which stays open. Returns the reply, which is empty if
+// there wasn't one.
+pub fn send(connection: Str, request: Str) -> Text {
+  write_bytes(connection, "{request}\n", 10s).bytes().utf8_lossy().trim_end()
+}
+
+// Sends requests that all have to be accepted.
+pub fn command(connection: Str, requests: [Str]) {
+  for request in requests { expect send(connection, request) == "OK" }
+}
+
+// Sends each request, which has to get the reply beside it and leave the connection open.
+pub fn check_stays_open(connection: Str, exchanges: [(Str, Str)]) {
+  for (request, reply) in exchanges {
+    received = write_bytes(connection, "{request}\n", 1s)
+    expect received.bytes() == "{reply}\n" and not received.is_closed()
+  }
+}
+
+// Sends requests that have to get just this reply, and close the connection.
+pub fn check_closes(connection: Str, requests: Str, reply: Str) {
+  received = write_bytes(connection, "{requests}\n", 1s)
+  expect received.bytes() == "{reply}\n" and received.is_closed()
+}
+
+// ## Listening
+
+// Returns the events that have arrived, waiting a second for more.
+pub fn events(connection: Str) -> List<Text> {
+  write_bytes_until(connection, "", 1s, _ => false)
+    .bytes()
+    .utf8_lossy()
+    .lines()
+    .map(line => copy line)
+}
+
+// Sends part of a line, listens for this long, and says whether the server has hung up.
+pub fn is_dropped_within(connection: Str, part: Str, time: Duration) -> Bool {
+  write_bytes_until(connection, part, time, _ => false).is_closed()
+}
+
+// ## The status line
+
+// Returns one field of the reply to STATUS.
+pub fn status(field: Str) -> Text {
+  reply = send("status", "STATUS")
+  reply.words().filter_map(word => word.strip_prefix("{field}=")).join(" ")
+}
+
+// ## Listings
+
+// Returns one row's lines from the reply to LIMITS, which has to have this many in all.
+pub fn limits_of(connection: Str, row: Str, in_all: Int) -> List<Text> {
+  lines = send(connection, "LIMITS").lines().map(line => Text(line))
+  expect lines[0] == "OK {in_all}" and lines.size == in_all + 1
+  lines.filter(line => line.starts_with("{row} "))
+}
+
+// Everything that the electrician can see of the airfield, with the lights off.
+pub fn survey(connection: Str) -> Text { send(connection, "ROWS\nLIMITS\nCIRCUITS") }
+
+// Returns the steps of a row's two circuits, as in "3 3", from a reply to CIRCUITS.
+pub fn steps_in(listing: Str, row: Str) -> Text {
+  lines = listing.lines().filter(line => line.starts_with("{row} "))
+  lines.filter_map(line => line.words().get(2)?.trim_prefix("step=")).join(" ")
+}
+
+pub fn steps(row: Str) -> Text { steps_in(send("status", "CIRCUITS"), row) }
+
+// Checks that both circuits of each row have settled at its step, in the order of Row.all.
+pub fn check_settled(row_steps: [Int; 7]) {
+  listing = send("status", "CIRCUITS")
+  for circuit in layout.all_circuits() {
+    step = row_steps[Int(circuit.row)]
+    expect listing.contains("{circuit.row.name} {circuit.supply.name} step={step} target={step} ")
+  }
+}
