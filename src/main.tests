@@ -8,7 +8,7 @@ import ./layout { Direction, Row, Supply }
 import ./model { Model }
 import ./scenes/helpers {
   check_closes, check_settled, check_stays_open, command, events, is_dropped_within, limits_of,
-  other_token, send, status, steps, steps_in, survey, token, with_server,
+  other_token, send, status, steps, ramp_after, trace_row, trace_rows, survey, token, with_server,
 }
 
 with scenarios
@@ -29,10 +29,8 @@ test "the visibility sets the brightness, and survives a power failure" {
 
 test "circuits ramp up a step at a time, follow the visibility, and ramp down" {
   with_server(() => {
-    command("tower", ["VISIBILITY 2000", "SELECT 09"])
-    var seen = List.filled_by(25, _ => steps("north"))
-    seen.dedup()
-    expect seen.last_items(3) == ["1 1", "2 2", "3 3"]
+    expect trace_row(ramp_after("tower", ["VISIBILITY 2000", "SELECT 09"]), "north")
+      == ["ramping 0 0", "ramping 1 1", "ramping 2 2", "usable 3 3"]
     expect steps("approach09") == "3 3" and steps("approach27") == "0 0"
 
     command("tower", ["VISIBILITY 300"])
@@ -53,12 +51,7 @@ test "while two panels fight over the direction, both approaches are never on" {
       _ = tasks.map(["09", "27"], direction => command(direction, ["SELECT {direction}"]))
     })
 
-    command("tower", ["SELECT 27"])
-    for _ in 0..55 {
-      listing = send("status", "CIRCUITS")
-      expect steps_in(listing, "approach09") == "0 0" or steps_in(listing, "approach27") == "0 0"
-    }
-
+    _ = ramp_after("tower", ["SELECT 27"])  // This checks the approaches at each beat.
     expect steps("approach09") == "0 0" and steps("approach27") == "5 5"
   })
 }
@@ -101,36 +94,23 @@ test "the runway isn't called usable until its lights have come up" {
   })
 }
 
-// Sends a request, and returns each new pair of a state and the steps of the rows' `a` circuits, as
-// in "ramping 1111110", until they've settled. The first is from before any beat.
-fn states_after(request: Str, caller: Str = "tower") -> List<Text> {
-  var seen = List.filled_by(60, index => {
-    replies = send(caller, "{if index == 0 { "{request}\n" } else { "" }}STATUS\nCIRCUITS")
-    state = replies.words().filter_map(word => word.strip_prefix("state=")).join("")
-    "{state} {Row.all.map(row => Text(steps_in(replies, row.name)[..1])).join("")}"
-  })
-
-  seen.dedup()
-  seen
-}
-
 test "the tower is told `ramping` while the lights are too dim, and not while they're dimming" {
   with_server(() => {
     command("tower", ["SELECT 09"])
     wait(3s)
-    expect states_after("VISIBILITY 9000")
+    expect trace_rows(ramp_after("tower", ["VISIBILITY 9000"]))
       == ["usable 5555550", "usable 4444440", "usable 3333330", "usable 2222220", "usable 1111110"]
-    expect states_after("VISIBILITY 799") == [
+    expect trace_rows(ramp_after("tower", ["VISIBILITY 799"])) == [
       "ramping 1111110",
       "ramping 2222220",
       "ramping 3333330",
       "ramping 4444440",
       "usable 5555550",
     ]
-    expect states_after("SELECT 27")
+    expect trace_rows(ramp_after("tower", ["SELECT 27"]))
       == List.filled_by(10, beat => "ramping {max(5 - beat, 0)}55555{max(beat - 5, 0)}")
         + ["usable 0555555"]
-    expect states_after("SELECT off")
+    expect trace_rows(ramp_after("tower", ["SELECT off"]))
       == List.filled_by(5, beat => "ramping 0" + "{5 - beat}".repeat(6)) + ["off 0000000"]
   })
 }
@@ -857,31 +837,17 @@ test "whatever fails, a tag that was confirmed keeps its circuit dead" {
 
 // ## Inspections
 
-// Checks that a row goes through these steps, and that the state is `ramping` until the last, with
-// no direction selected.
-fn check_ramp(row: Str, expected: [Int]) {
-  pairs = expected.map(step => "{step} {step}")
-  var seen = List.filled_by(30, _ => {
-    replies = send("status", "STATUS\nCIRCUITS")
-    expect replies.contains(" state=ramping ") == (steps_in(replies, row) != pairs.last())
-    steps_in(replies, row)
-  })
-
-  seen.dedup()
-  expect seen.last_items(pairs.size) == pairs
-}
-
 test "an inspection ramps one row up, and the lights aren't called off until it's out again" {
   with_server(() => {
-    command("electrician", ["SIGNIN {token}", "INSPECT north"])
-    check_ramp("north", [1, 2, 3, 4, 5])
+    expect trace_row(ramp_after("electrician", ["SIGNIN {token}", "INSPECT north"]), "north")
+      == [0, 1, 2, 3, 4].map(step => "ramping {step} {step}") + ["inspecting 5 5"]
     check_settled([0, 0, 5, 0, 0, 0, 0])
     expect send("tower", "STATUS")
       == "OK runway=off state=inspecting visibility=0 brightness=5 09=usable 27=usable dark=0"
         + " min09=0 min27=0 inspect=north"
 
-    command("electrician", ["INSPECT off", "INSPECT off"])
-    check_ramp("north", [4, 3, 2, 1, 0])
+    expect trace_row(ramp_after("electrician", ["INSPECT off", "INSPECT off"]), "north")
+      == [5, 4, 3, 2, 1].map(step => "ramping {step} {step}") + ["off 0 0"]
     expect send("tower", "STATUS")
       == "OK runway=off state=off visibility=0 brightness=5 09=usable 27=usable dark=0"
         + " min09=0 min27=0"
@@ -891,7 +857,7 @@ test "an inspection ramps one row up, and the lights aren't called off until it'
 test "the other rows follow the tower, and so does the inspected one once it's released" {
   with_server(() => {
     command("electrician", ["SIGNIN {token}", "VISIBILITY 6000"])
-    expect states_after("SELECT 09\nINSPECT center", caller: "electrician") == [
+    expect trace_rows(ramp_after("electrician", ["SELECT 09", "INSPECT center"])) == [
       "ramping 0000000",
       "usable 1111110",
       "usable 1112110",
@@ -982,10 +948,8 @@ test "an inspected circuit with a failed regulator stays dead, and ramps up once
         + " min09=none min27=none inspect=south"
     expect send("tower", "REPAIRS 09") == "OK 1\nREPAIR REGULATOR south b"
 
-    command("electrician", ["REPAIR REGULATOR south b"])
-    var seen = List.filled_by(30, _ => steps("south"))
-    seen.dedup()
-    expect seen.last_items(5) == ["5 1", "5 2", "5 3", "5 4", "5 5"]
+    expect trace_row(ramp_after("electrician", ["REPAIR REGULATOR south b"]), "south")
+      == [0, 1, 2, 3, 4].map(step => "ramping 5 {step}") + ["inspecting 5 5"]
   })
 }
 
@@ -1011,10 +975,8 @@ test "the tower can end an inspection that was forgotten, but can't move it" {
     expect send("tower", "INSPECT north") == "ERR denied"
     check_settled([0, 1, 1, 1, 1, 1, 5])
 
-    command("tower", ["INSPECT off", "INSPECT off"])
-    var seen = List.filled_by(30, _ => steps("approach27"))
-    seen.dedup()
-    expect seen.last_items(4) == ["4 4", "3 3", "2 2", "1 1"]
+    expect trace_row(ramp_after("tower", ["INSPECT off", "INSPECT off"]), "approach27")
+      == ["usable 5 5", "usable 4 4", "usable 3 3", "usable 2 2", "usable 1 1"]
 
     expected = "OK runway=27 state=usable visibility=9000 brightness=1 09=usable 27=usable dark=0"
       + " min09=0 min27=0"
@@ -1052,12 +1014,17 @@ test "the tower wins a race with an inspection of the far approach, which is lit
     check_settled([3, 3, 3, 3, 3, 3, 0])
     expect status("state") == "usable" and status("inspect") == "approach27"
 
-    command("tower", ["SELECT off"])
-    for _ in 0..45 {
-      listing = send("status", "CIRCUITS")
-      expect steps_in(listing, "approach09") == "0 0" or steps_in(listing, "approach27") == "0 0"
-    }
-
+    expect trace_rows(ramp_after("tower", ["SELECT off"])) == [
+      "ramping 3333330",
+      "ramping 2222220",
+      "ramping 1111110",
+      "ramping 0000000",
+      "ramping 0000001",
+      "ramping 0000002",
+      "ramping 0000003",
+      "ramping 0000004",
+      "inspecting 0000005",
+    ]
     check_settled([0, 0, 0, 0, 0, 0, 5])
   })
 }

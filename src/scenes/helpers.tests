@@ -1,7 +1,7 @@
 // What the tests in this folder share. Each runs the real main on a simulated network, disk and
 // clock, and talks to it as a panel would.
 import server/scenarios { write_bytes, write_bytes_until }
-import ../layout
+import ../layout { Row }
 import ../main
 
 // ## Starting the server
@@ -66,11 +66,12 @@ pub fn is_dropped_within(connection: Str, part: Str, time: Duration) -> Bool {
 
 // ## The status line
 
-// Returns one field of the reply to STATUS.
-pub fn status(field: Str) -> Text {
-  reply = send("status", "STATUS")
-  reply.words().filter_map(word => word.strip_prefix("{field}=")).join(" ")
+fn field_in(line: Str, field: Str) -> Text {
+  line.words().filter_map(word => word.strip_prefix("{field}=")).join(" ")
 }
+
+// Returns one field of the reply to STATUS.
+pub fn status(field: Str) -> Text { field_in(send("status", "STATUS"), field) }
 
 // ## Listings
 
@@ -85,7 +86,7 @@ pub fn limits_of(connection: Str, row: Str, in_all: Int) -> List<Text> {
 pub fn survey(connection: Str) -> Text { send(connection, "ROWS\nLIMITS\nCIRCUITS") }
 
 // Returns the steps of a row's two circuits, as in "3 3", from a reply to CIRCUITS.
-pub fn steps_in(listing: Str, row: Str) -> Text {
+fn steps_in(listing: Str, row: Str) -> Text {
   lines = listing.lines().filter(line => line.starts_with("{row} "))
   lines.filter_map(line => line.words().get(2)?.trim_prefix("step=")).join(" ")
 }
@@ -99,4 +100,56 @@ pub fn check_settled(row_steps: [Int; 7]) {
     step = row_steps[Int(circuit.row)]
     expect listing.contains("{circuit.row.name} {circuit.supply.name} step={step} target={step} ")
   }
+}
+
+// ## Ramps
+
+// A beat is half a second, and `send` returns 100 ms after its reply.
+const readings_per_beat = 5
+
+// The longest ramp has ten beats, and two more show that the lights then stay as they are.
+const beats_to_follow = 12
+
+// The tower's state and the reply to CIRCUITS, at one moment.
+pub data Reading { state: Text, circuits: Text }
+
+// Sends requests that all have to be accepted, and returns each new reading until the lights have
+// settled. The first is from before any beat. On the way, it checks that the ramp misses no beat,
+// and that both approaches are never on.
+pub fn ramp_after(connection: Str, requests: [Str]) -> List<Reading> {
+  readings = List.filled_by(beats_to_follow * readings_per_beat, index => {
+    read_after(connection, if index == 0 { requests } else { [] })
+  })
+
+  var ramp = copy readings
+  ramp.dedup()
+  expect readings[(ramp.size - 1) * readings_per_beat..].all(reading => reading == ramp.last())
+  for reading in ramp {
+    expect ["approach09", "approach27"].any(row => steps_in(reading.circuits, row) == "0 0")
+  }
+
+  ramp
+}
+
+// It's all one write, so that no beat comes between the replies.
+fn read_after(connection: Str, requests: [Str]) -> Reading {
+  replies = send(connection, requests.map(request => "{request}\n").join("") + "STATUS\nCIRCUITS")
+  lines = replies.lines()
+  expect lines[..requests.size].all(reply => reply == "OK")
+  Reading {
+    state: field_in(lines[requests.size], "state"),
+    circuits: lines[requests.size + 1..].join("\n"),
+  }
+}
+
+// Returns each reading's state and the steps of the row's two circuits, as in "ramping 1 1".
+pub fn trace_row(ramp: [Reading], row: Str) -> List<Text> {
+  ramp.map(reading => "{reading.state} {steps_in(reading.circuits, row)}")
+}
+
+// Returns each reading's state and the steps of every row's `a` circuit, as in "ramping 1111110".
+pub fn trace_rows(ramp: [Reading]) -> List<Text> {
+  ramp.map(reading => {
+    "{reading.state} {Row.all.map(row => Text(steps_in(reading.circuits, row.name)[..1])).join("")}"
+  })
 }
