@@ -7,8 +7,9 @@ import server/scenarios {
 import ./layout { Direction, Row, Supply }
 import ./model { Model }
 import ./scenes/helpers {
-  check_closes, check_settled, check_stays_open, command, events, is_dropped_within, limits_of,
-  other_token, send, status, steps, ramp_after, trace_row, trace_rows, survey, token, with_server,
+  both_closed, both_marginal, check_status, event_with, status_with, check_closes, check_settled,
+  check_stays_open, command, events, is_dropped_within, limits_of, other_token, send, status, steps,
+  ramp_after, trace_row, trace_rows, survey, token, with_server,
 }
 
 with scenarios
@@ -84,9 +85,7 @@ test "a failed supply darkens every other lamp at once, and a repaired one ramps
 
 test "the runway isn't called usable until its lights have come up" {
   with_server(() => {
-    expect send("tower", "STATUS")
-      == "OK runway=off state=off visibility=0 brightness=5 09=usable 27=usable dark=0"
-        + " min09=0 min27=0"
+    check_status("tower", "")
     command("tower", ["SELECT 27"])
     expect status("state") == "ramping"
     wait(3s)
@@ -128,10 +127,7 @@ test "the lights aren't called off until they're out, however long the disk hold
     set_disk_fault(:ok)
     wait(10s)
     expect steps("north") == "0 0"
-    expect events("watcher") == [
-      "EVENT runway=off state=off visibility=0 brightness=5 09=usable 27=usable dark=0"
-        + " min09=0 min27=0",
-    ]
+    expect events("watcher") == [event_with("")]
   })
 }
 
@@ -139,9 +135,7 @@ test "two dark neighbors close a direction, until the user's limit allows them" 
   with_server(() => {
     command("tower", ["SELECT 09", "FAIL LAMP approach09 7", "FAIL LAMP approach09 8"])
     wait(3s)
-    expect send("tower", "STATUS")
-      == "OK runway=09 state=unusable visibility=0 brightness=5 09=unusable 27=usable dark=2"
-        + " min09=none min27=0"
+    check_status("tower", "runway=09 state=unusable 09=unusable dark=2 min09=none")
     expect send("tower", "ROWS").contains("approach09 unusable dark=2/4 together=2/1")
 
     command("electrician", ["SIGNIN {token}", "LIMIT approach09 5 4"])
@@ -178,9 +172,7 @@ test "only the electrician can reopen a runway by reporting a repair" {
     expect status("state") == "unusable"
 
     command("electrician", ["REPAIR LAMP north 8"])
-    expect send("tower", "STATUS")
-      == "OK runway=09 state=usable visibility=0 brightness=5 09=marginal 27=marginal dark=1"
-        + " min09=0 min27=0"
+    check_status("tower", "runway=09 state=usable dark=1 {both_marginal}")
   })
 }
 
@@ -269,9 +261,7 @@ test "the tower can't reopen a closed runway, even while the electrician is sign
     command("tower", ["SELECT 09", "FAIL LAMP north 7", "FAIL LAMP north 8"])
     command("electrician", ["SIGNIN {token}"])
     expect send("tower", "LIMIT north 4 2") == "ERR denied"
-    expect send("tower", "STATUS")
-      == "OK runway=09 state=unusable visibility=0 brightness=5 09=unusable 27=unusable dark=2"
-        + " min09=none min27=none"
+    check_status("tower", "runway=09 state=unusable dark=2 {both_closed}")
   })
 }
 
@@ -309,9 +299,7 @@ test "the highest limits don't excuse a black runway" {
     }
 
     command("electrician", ["SELECT 09", "FAIL SUPPLY a", "FAIL SUPPLY b"])
-    expect send("electrician", "STATUS")
-      == "OK runway=09 state=unusable visibility=0 brightness=5 09=unusable 27=unusable dark=205"
-        + " min09=none min27=none"
+    check_status("electrician", "runway=09 state=unusable dark=205 {both_closed}")
     expect send("electrician", "REPAIRS 09") == "OK 1\nREPAIR SUPPLY b"
   })
 }
@@ -373,9 +361,7 @@ test "data from before inspections opens with none" {
       "north from=0 total=4 together=1 applies=no",
       "north from=1500 total=16 together=1 applies=yes",
     ]
-    expect send("tower", "STATUS")
-      == "OK runway=27 state=usable visibility=2000 brightness=3 09=usable 27=usable dark=0"
-        + " min09=0 min27=0"
+    check_status("tower", "runway=27 state=usable visibility=2000 brightness=3")
   })
 }
 
@@ -386,15 +372,12 @@ test "a dead circuit is allowed from its limit's start, and closes the runway a 
     command("electrician", ["SIGNIN {token}", "LIMIT center 30 1 FROM 3000"])
     command("tower", ["VISIBILITY 3000", "SELECT 09", "FAIL REGULATOR center a"])
     wait(3s)
-    expect send("tower", "STATUS")
-      == "OK runway=09 state=usable visibility=3000 brightness=2 09=marginal 27=marginal dark=30"
-        + " min09=3000 min27=3000"
+    same = "runway=09 dark=30 min09=3000 min27=3000"
+    check_status("tower", "{same} state=usable visibility=3000 brightness=2 {both_marginal}")
     expect send("tower", "REPAIRS 09") == "OK 0"
 
-    expect send("tower", "VISIBILITY 2999\nSTATUS")
-      == "OK\n"
-        + "OK runway=09 state=unusable visibility=2999 brightness=3 09=unusable 27=unusable dark=30"
-        + " min09=3000 min27=3000"
+    closed = "{same} state=unusable visibility=2999 brightness=3 09=unusable 27=unusable"
+    expect send("tower", "VISIBILITY 2999\nSTATUS") == "OK\nOK {status_with(closed)}"
     expect send("tower", "REPAIRS 09") == "OK 1\nREPAIR REGULATOR center a"
   })
 }
@@ -523,10 +506,8 @@ test "a watcher hears nothing of a forecast, but hears when a least visibility c
     expect events("watcher") == []
 
     command("electrician", ["LIMIT north 6 2 FROM 800"])
-    expect events("watcher") == [
-      "EVENT runway=off state=off visibility=9000 brightness=1 09=marginal 27=marginal dark=2"
-        + " min09=800 min27=800",
-    ]
+    expect events("watcher")
+      == [event_with("visibility=9000 brightness=1 dark=2 min09=800 min27=800 {both_marginal}")]
   })
 }
 
@@ -553,25 +534,17 @@ test "a direction is marginal before it closes, even with the lights off" {
 
 test "a watcher who has been quiet for hours is told of each change, and can still send commands" {
   with_server(() => {
-    expect send("electrician", "WATCH").lines() == [
-      "OK",
-      "EVENT runway=off state=off visibility=0 brightness=5 09=usable 27=usable dark=0"
-        + " min09=0 min27=0",
-    ]
+    expect send("electrician", "WATCH").lines() == ["OK", event_with("")]
     wait(3h, jumps: 10)
 
     command("tower", ["SELECT 09"])
     wait(3s)
     command("tower", ["FAIL LAMP south 9", "FAIL LAMP south 9", "FAIL LAMP south 10"])
     expect events("electrician") == [
-      "EVENT runway=09 state=ramping visibility=0 brightness=5 09=usable 27=usable dark=0"
-        + " min09=0 min27=0",
-      "EVENT runway=09 state=usable visibility=0 brightness=5 09=usable 27=usable dark=0"
-        + " min09=0 min27=0",
-      "EVENT runway=09 state=usable visibility=0 brightness=5 09=marginal 27=marginal dark=1"
-        + " min09=0 min27=0",
-      "EVENT runway=09 state=unusable visibility=0 brightness=5 09=unusable 27=unusable dark=2"
-        + " min09=none min27=none",
+      event_with("runway=09 state=ramping"),
+      event_with("runway=09 state=usable"),
+      event_with("runway=09 state=usable dark=1 {both_marginal}"),
+      event_with("runway=09 state=unusable dark=2 {both_closed}"),
     ]
     expect send("electrician", "REPAIRS 09") == "OK 1\nREPAIR LAMP south 10"
   })
@@ -592,10 +565,7 @@ test "a watcher is warned when a tighter limit makes the runway marginal" {
   with_server(() => {
     _ = send("electrician", "WATCH")
     command("workshop", ["SIGNIN {token}", "LIMIT approach27 0 1"])
-    expect events("electrician") == [
-      "EVENT runway=off state=off visibility=0 brightness=5 09=usable 27=marginal dark=0"
-        + " min09=0 min27=0",
-    ]
+    expect events("electrician") == [event_with("27=marginal")]
   })
 }
 
@@ -604,10 +574,7 @@ test "a watcher that's partway through a line is still warned" {
     _ = send("electrician", "WATCH")
     _ = write_bytes("electrician", "REPAIRS", 1s)
     command("tower", ["FAIL LAMP south 9"])
-    expect events("electrician") == [
-      "EVENT runway=off state=off visibility=0 brightness=5 09=marginal 27=marginal dark=1"
-        + " min09=0 min27=0",
-    ]
+    expect events("electrician") == [event_with("dark=1 {both_marginal}")]
   })
 }
 
@@ -646,8 +613,7 @@ test "a watcher that stops reading holds nobody up, and skips to the latest stat
     command("tower", ["SELECT 09", "FAIL LAMP south 9"])
     wait(3s)
     latest =
-      "EVENT runway=09 state=usable visibility=1200 brightness=4 09=marginal 27=marginal dark=1"
-        + " min09=0 min27=0"
+      event_with("runway=09 state=usable visibility=1200 brightness=4 dark=1 {both_marginal}")
     expect events("reading").last() == latest
 
     backlog = events("stalled")
@@ -680,8 +646,7 @@ test "an event waits for the end of a listing that's held up partway" {
     wait(2s)
     command("tower", ["VISIBILITY 100"])
 
-    event = "EVENT runway=off state=off visibility=100 brightness=5 09=usable 27=usable dark=0"
-      + " min09=0 min27=0\n"
+    event = event_with("visibility=100") + "\n"
     received = write_bytes("electrician", "", 1s).bytes().utf8_lossy()
     earlier = received.cut_text(event).0.count(listing)
     expect 0 < earlier < 200
@@ -842,15 +807,11 @@ test "an inspection ramps one row up, and the lights aren't called off until it'
     expect trace_row(ramp_after("electrician", ["SIGNIN {token}", "INSPECT north"]), "north")
       == [0, 1, 2, 3, 4].map(step => "ramping {step} {step}") + ["inspecting 5 5"]
     check_settled([0, 0, 5, 0, 0, 0, 0])
-    expect send("tower", "STATUS")
-      == "OK runway=off state=inspecting visibility=0 brightness=5 09=usable 27=usable dark=0"
-        + " min09=0 min27=0 inspect=north"
+    check_status("tower", "state=inspecting inspect=north")
 
     expect trace_row(ramp_after("electrician", ["INSPECT off", "INSPECT off"]), "north")
       == [5, 4, 3, 2, 1].map(step => "ramping {step} {step}") + ["off 0 0"]
-    expect send("tower", "STATUS")
-      == "OK runway=off state=off visibility=0 brightness=5 09=usable 27=usable dark=0"
-        + " min09=0 min27=0"
+    check_status("tower", "")
   })
 }
 
@@ -866,9 +827,7 @@ test "the other rows follow the tower, and so does the inspected one once it's r
       "usable 1115110",
     ]
     check_settled([1, 1, 1, 5, 1, 1, 0])
-    expect send("tower", "STATUS")
-      == "OK runway=09 state=usable visibility=6000 brightness=1 09=usable 27=usable dark=0"
-        + " min09=0 min27=0 inspect=center"
+    check_status("tower", "runway=09 state=usable visibility=6000 brightness=1 inspect=center")
 
     command("tower", ["VISIBILITY 2000"])
     wait(3s)
@@ -885,8 +844,7 @@ test "an inspection of a runway that's in use never interrupts `usable`" {
     command("electrician", ["SIGNIN {token}", "VISIBILITY 9000", "SELECT 09"])
     wait(3s)
     _ = send("watcher", "WATCH")
-    event = "EVENT runway=09 state=usable visibility=9000 brightness=1 09=usable 27=usable dark=0"
-      + " min09=0 min27=0"
+    event = event_with("runway=09 state=usable visibility=9000 brightness=1")
 
     command("electrician", ["INSPECT center"])
     wait(3s)
@@ -914,12 +872,8 @@ test "an inspection outlasts SELECT off, and a watcher hears when another replac
     command("electrician", ["INSPECT south"])
     wait(3s)
     check_settled([0, 0, 0, 0, 5, 0, 0])
-    expect events("watcher") == [
-      "EVENT runway=off state=ramping visibility=0 brightness=5 09=usable 27=usable dark=0"
-        + " min09=0 min27=0 inspect=south",
-      "EVENT runway=off state=inspecting visibility=0 brightness=5 09=usable 27=usable dark=0"
-        + " min09=0 min27=0 inspect=south",
-    ]
+    expect events("watcher")
+      == [event_with("state=ramping inspect=south"), event_with("state=inspecting inspect=south")]
   })
 }
 
@@ -930,9 +884,10 @@ test "LAMPS shows an inspected row lit, but for its failed lamp" {
     wait(3s)
     listing = send("tower", "LAMPS approach27")
     expect listing.contains("approach27 3 failed ") and listing.count(" lit ") == 29
-    expect send("tower", "STATUS")
-      == "OK runway=off state=inspecting visibility=9000 brightness=1 09=usable 27=marginal dark=1"
-        + " min09=0 min27=0 inspect=approach27"
+    check_status(
+      "tower",
+      "state=inspecting visibility=9000 brightness=1 27=marginal dark=1 inspect=approach27",
+    )
   })
 }
 
@@ -943,9 +898,7 @@ test "an inspected circuit with a failed regulator stays dead, and ramps up once
     listing = send("tower", "CIRCUITS")
     expect listing.contains("south a step=5 target=5 ")
     expect listing.contains("south b step=0 target=0 ")
-    expect send("tower", "STATUS")
-      == "OK runway=off state=inspecting visibility=0 brightness=5 09=unusable 27=unusable dark=15"
-        + " min09=none min27=none inspect=south"
+    check_status("tower", "state=inspecting dark=15 inspect=south {both_closed}")
     expect send("tower", "REPAIRS 09") == "OK 1\nREPAIR REGULATOR south b"
 
     expect trace_row(ramp_after("electrician", ["REPAIR REGULATOR south b"]), "south")
@@ -978,12 +931,11 @@ test "the tower can end an inspection that was forgotten, but can't move it" {
     expect trace_row(ramp_after("tower", ["INSPECT off", "INSPECT off"]), "approach27")
       == ["usable 5 5", "usable 4 4", "usable 3 3", "usable 2 2", "usable 1 1"]
 
-    expected = "OK runway=27 state=usable visibility=9000 brightness=1 09=usable 27=usable dark=0"
-      + " min09=0 min27=0"
-    expect send("tower", "STATUS") == expected
+    changes = "runway=27 state=usable visibility=9000 brightness=1"
+    check_status("tower", changes)
     send_sigterm()
     start([])
-    expect send("after", "STATUS") == expected
+    check_status("after", changes)
   })
 }
 
@@ -1188,9 +1140,7 @@ test "a caller that hangs up has all its failures recorded, even if it's a watch
     lamps: List<Text> = ["south 3", "center 9", "north 7", "north 8"]
     send_and_hang_up(as_lines(lamps.map(lamp => "FAIL LAMP {lamp}")))
     wait(3s)
-    expect send("tower", "STATUS")
-      == "OK runway=09 state=unusable visibility=0 brightness=5 09=unusable 27=unusable dark=4"
-        + " min09=none min27=none"
+    check_status("tower", "runway=09 state=unusable dark=4 {both_closed}")
 
     send_and_hang_up("WATCH\n" + as_lines(List.filled_by(59, i => "FAIL LAMP center {i + 1}")))
     wait(3s)
@@ -1228,9 +1178,7 @@ test "after a hang-up, a refusal doesn't stop the later lines, and an unknown co
     ]))
     wait(3s)
     expect send("tower", "CIRCUITS").count("tagged=no") == 14
-    expect send("tower", "STATUS")
-      == "OK runway=off state=off visibility=0 brightness=5 09=marginal 27=marginal dark=3"
-        + " min09=0 min27=0"
+    check_status("tower", "dark=3 {both_marginal}")
   })
 }
 

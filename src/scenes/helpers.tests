@@ -66,6 +66,28 @@ pub fn is_dropped_within(connection: Str, part: Str, time: Duration) -> Bool {
 
 // ## The status line
 
+const new_status =
+  "runway=off state=off visibility=0 brightness=5 09=usable 27=usable dark=0" + " min09=0 min27=0"
+
+pub const both_marginal = "09=marginal 27=marginal"
+pub const both_closed = "09=unusable 27=unusable min09=none min27=none"
+
+// Returns the whole status line of an airfield that differs from a new one in just these fields, as
+// in "runway=09 state=ramping".
+pub fn status_with(changes: Str) -> Text {
+  var fields = Map<Text, Text>()
+  for field in "{new_status} {changes}".words() { fields[field.cut('=').0] = field }
+
+  fields.values().join(" ")
+}
+
+pub fn event_with(changes: Str) -> Text { "EVENT {status_with(changes)}" }
+
+// Checks the whole reply to STATUS, which has to differ from a new airfield's in just these fields.
+pub fn check_status(connection: Str, changes: Str) {
+  expect send(connection, "STATUS") == "OK {status_with(changes)}"
+}
+
 fn field_in(line: Str, field: Str) -> Text {
   line.words().filter_map(word => word.strip_prefix("{field}=")).join(" ")
 }
