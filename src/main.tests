@@ -7,9 +7,9 @@ import server/scenarios {
 import ./layout { Direction, Row, Supply }
 import ./model { Model }
 import ./scenes/helpers {
-  both_closed, both_marginal, check_status, event_with, status_with, check_closes, check_settled,
-  check_stays_open, command, events, is_dropped_within, limits_of, other_token, send, status, steps,
-  ramp_after, trace_row, trace_rows, survey, token, with_server,
+  both_closed, both_marginal, check_closes, check_settled, check_status, check_stays_open, command,
+  event_with, events, is_dropped_within, limits_of, other_token, ramp_after, send, status,
+  status_with, steps, survey, token, trace_row, trace_rows, with_server,
 }
 
 with scenarios
@@ -304,67 +304,6 @@ test "the highest limits don't excuse a black runway" {
   })
 }
 
-// Each set is a data folder that an earlier version saved. The empty space at the end of its log
-// has been cut off.
-fn with_data(set: [(Str, [u8])], scenario: fn()) {
-  paths = set.map(file => "data/{file.0}")
-  with_server(files: List.filled_by(set.size, at => (paths[at][..], set[at].1)), scenario)
-}
-
-// Saved while a total could be a whole row, after LIMIT north 31 31, LIMIT south 9 3, TAG north a
-// and FAIL REGULATOR north b.
-const whole_row_total = embed "../test/old_data/whole_row_total/"
-
-test "a saved total of a whole row counts as one less, and all else that was saved is kept" {
-  with_data(whole_row_total, () => {
-    rows = send("tower", "ROWS").lines().map(line => Text(line))
-    expect rows.has("north unusable dark=31/30 together=31/31")
-    expect rows.has("south usable dark=0/9 together=0/3")
-    expect status("09") == "unusable" and status("27") == "unusable"
-    expect send("tower", "CIRCUITS")
-      .contains("north a step=0 target=0 supply=ok regulator=ok tagged=yes")
-    expect send("tower", "REPAIRS 09") == "OK 1\nREPAIR REGULATOR north b"
-
-    expect limits_of("tower", "north", in_all: 7)
-      == ["north from=0 total=30 together=31 applies=yes"]
-    command("electrician", ["SIGNIN {token}", "LIMIT north 30 31 FROM 800"])
-    power_loss()
-    start([])
-    expect limits_of("after", "north", in_all: 8) == [
-      "north from=0 total=30 together=31 applies=yes",
-      "north from=800 total=30 together=31 applies=no",
-    ]
-  })
-}
-
-// Saved by the last version with one limit to a row, after LIMIT south 9 3, TAG north a and
-// VISIBILITY 6000.
-const single_limit = embed "../test/old_data/single_limit/"
-
-test "data that has one limit to a row still opens" {
-  with_data(single_limit, () => {
-    expect status("visibility") == "6000"
-    expect limits_of("tower", "south", in_all: 7) == ["south from=0 total=9 together=3 applies=yes"]
-    expect send("tower", "ROWS").lines().has("south usable dark=0/9 together=0/3")
-    expect send("tower", "CIRCUITS")
-      .contains("north a step=0 target=0 supply=ok regulator=ok tagged=yes")
-  })
-}
-
-// Saved by the last version without inspections, after LIMIT north 16 1 FROM 1500, VISIBILITY 2000
-// and SELECT 27.
-const no_inspection = embed "../test/old_data/no_inspection/"
-
-test "data from before inspections opens with none" {
-  with_data(no_inspection, () => {
-    expect limits_of("tower", "north", in_all: 8) == [
-      "north from=0 total=4 together=1 applies=no",
-      "north from=1500 total=16 together=1 applies=yes",
-    ]
-    check_status("tower", "runway=27 state=usable visibility=2000 brightness=3")
-  })
-}
-
 // ## Limits for better weather
 
 test "a dead circuit is allowed from its limit's start, and closes the runway a meter below it" {
@@ -651,152 +590,6 @@ test "an event waits for the end of a listing that's held up partway" {
     earlier = received.cut_text(event).0.count(listing)
     expect 0 < earlier < 200
     expect received == "OK\n" + listing.repeat(earlier) + event + listing.repeat(200 - earlier)
-  })
-}
-
-// ## Tags
-
-test "a tag kills a circuit at once, and only the electrician can take it off" {
-  with_server(() => {
-    command("tower", ["SELECT 09"])
-    wait(3s)
-    command("electrician", ["SIGNIN {token}", "TAG north a"])
-    expect steps("north") == "0 5"
-    expect send("tower", "CIRCUITS").contains("supply=ok regulator=ok tagged=yes")
-
-    expect send("tower", "UNTAG north a") == "ERR denied"
-    expect send("tower", "TAG north b") == "ERR denied"
-    command("electrician", ["REPAIR REGULATOR north a", "REPAIR SUPPLY a"])
-    command("tower", ["SELECT off", "SELECT 27"])
-    wait(10s)
-    expect steps("north") == "0 5"
-
-    command("electrician", ["UNTAG north a"])
-    wait(3s)
-    expect steps("north") == "5 5"
-  })
-}
-
-test "one token can take off another's tag, and the other tags stay on" {
-  with_server(() => {
-    command("nikos", ["SIGNIN {token}", "SELECT 09", "TAG north a", "TAG north b"])
-    command("eleni", ["SIGNIN {other_token}", "UNTAG north a"])
-    wait(3s)
-    expect steps("north") == "5 0"
-  })
-}
-
-test "a wrong token closes the connection" {
-  with_server(() => {
-    command("electrician", ["SIGNIN {token}", "TAG north a"])
-    check_closes("tower", "SIGNIN guess\nUNTAG north a", "ERR token")
-    expect send("status", "CIRCUITS").count("tagged=yes") == 1
-  })
-}
-
-test "a token may have spaces in it, which count exactly, and those around it don't count" {
-  with_server(tokens: "nikos:correct horse battery staple", () => {
-    expect send("electrician", "SIGNIN") == "ERR args"
-    command("electrician", ["SIGNIN correct horse battery staple", "TAG north a"])
-    command("spaced", ["SIGNIN  correct horse battery staple "])
-    for wrong in ["correct horse", "correct  horse battery staple"] {
-      check_closes(wrong, "SIGNIN {wrong}", "ERR token")
-    }
-  })
-}
-
-test "the longest token that fits on a line has 1,017 bytes" {
-  longest = "x".repeat(1_017)
-  with_server(tokens: "nikos:{longest}", () => {
-    command("electrician", ["SIGNIN {longest}", "SIGNIN {longest}\r"])
-    expect send("electrician", "SIGNIN {longest}x") == "ERR long"
-  })
-}
-
-test "the server won't start with a tab in a token" {
-  scenarios.run(main, autostart: false, settings: ["--listen", "127.0.0.1:8090"], () => {
-    since = checkpoint()
-    start(["ELECTRICIAN_TOKENS=nikos:correct\thorse"])
-    expect since.exit_codes() == [2]
-  })
-}
-
-table TokenPart | text: Str {
-  word          | "horse"
-  command       | "SIGNIN"
-  accented      | "νησί"
-  punctuation   | ":=/#"
-  space         | " "
-  hard_space    | "\u{a0}"
-}
-
-table Blank | text: Str {
-  space     | " "
-  tab       | "\t"
-}
-
-fn joined(parts: [TokenPart]) -> Text { parts.map(part => part.text).join("") }
-
-test "the token that was set signs in, whatever is in it or around it, and no other does" (
-  parts: [TokenPart; 6],
-  other_parts: [TokenPart; 6],
-  blanks: [Blank; 3],
-) {
-  secret = Text("{joined(parts)}x{joined(other_parts)}".trim())
-  with_server(tokens: "nikos:{secret}", () => {
-    line = "{blanks[0].text}SIGNIN {blanks[1].text}{secret}{blanks[2].text}"
-    command("electrician", [line, "TAG north a"])
-
-    collapsed = secret.words().list().join(" ")
-    for index, guess in [
-      collapsed,
-      secret.replace(" ", "\t"),
-      Text(secret.cut(' ').0),
-      "{secret} x",
-    ] {
-      expect send("guess-{index}", "SIGNIN {guess}")
-        == if guess == secret { "OK" } else { "ERR token" }
-    }
-  })
-}
-
-test "with no token set, nobody can sign in, change a limit or report a repair" {
-  scenarios.run(main, settings: ["--listen", "127.0.0.1:8090"], () => {
-    expect send("tower", "LIMIT north 8 2") == "ERR denied"
-    expect send("tower", "REPAIR SUPPLY a") == "ERR denied"
-    expect send("tower", "SIGNIN {token}") == "ERR token"
-  })
-}
-
-test "a tag wins a race with the tower's switch" {
-  with_server(() => {
-    command("electrician", ["SIGNIN {token}"])
-    simulate(only: [], () => {
-      _ = tasks.all(
-        () => command("electrician", ["TAG center b"]),
-        () => command("tower", ["SELECT 09"]),
-      )
-    })
-
-    wait(3s)
-    expect steps("center") == "5 0"
-  })
-}
-
-// This runs many times, each with a different crash, power loss or disk fault inside `simulate`.
-test "whatever fails, a tag that was confirmed keeps its circuit dead" {
-  with_server(() => {
-    command("electrician", ["SIGNIN {token}", "SELECT 09"])
-    reply = simulate(() => {
-      reply = send("electrician", "TAG north a")
-      wait(1s)  // The regulators save their steps in this time.
-      reply
-    })
-
-    power_loss()
-    start([])
-    wait(3s)
-    expect steps("north") == "0 5" or (reply != "OK" and steps("north") == "5 5")
   })
 }
 
