@@ -21,6 +21,22 @@ fn wait_for_status(edit tower: Panel, part: Str) {
   panic("the status never had{part}: {tower.send("STATUS")}")
 }
 
+// A caller that closes only its sending side still reads its replies. This needs a new airfield,
+// and leaves it as it was.
+fn send_and_stop_sending(port: net.Port, edit tower: Panel) {
+  var caller = Panel(port)
+  caller.send_last("FAIL LAMP north 1\nREPAIR LAMP north 1\nSTATUS\nFAIL LAMP north 2")
+  status = "OK runway=off state=off visibility=0 brightness=5 09=marginal 27=marginal dark=1"
+    + " min09=0 min27=0"
+  replies = caller.read_to_end()
+  if replies != ["OK", "ERR denied", status] { panic("the caller got {replies}") }
+  tower.ask("STATUS", status)
+
+  var electrician = Panel(port)
+  electrician.ask("SIGNIN {panels.token}", "OK")
+  electrician.ask("REPAIR LAMP north 1", "OK")
+}
+
 // Each batch has 60 lines of the greatest length.
 fn fail_and_repair_a_row(port: net.Port, edit tower: Panel, is_reset: Bool) {
   for (opening, verb, dark) in [("WATCH", "FAIL", 59), ("SIGNIN {panels.token}", "REPAIR", 0)] {
@@ -34,6 +50,7 @@ fn main() {
   port = settings.port("PORT") else panic("PORT isn't set")
   server = start_server(port)
   var tower = Panel(port)
+  send_and_stop_sending(port, edit tower)
   for is_reset in [false, true] { fail_and_repair_a_row(port, edit tower, is_reset) }
 
   // Many callers hang up at once, and each has its report behind a run of queries.

@@ -25,6 +25,20 @@ pub fn Panel.new(port: net.Port) -> Panel {
 
 pub fn Panel.read(edit self) -> Text { @connection.read_line(1_024).utf8_lossy() }
 
+// Returns each line that arrives until the server closes the connection.
+pub fn Panel.read_to_end(edit self) -> List<Text> {
+  var lines = List<Text>()
+  loop {
+    lines.push(@read() catch :closed { return lines })
+  }
+}
+
+// Sends this in one write, and closes the sending side.
+pub fn Panel.send_last(self, text: Str) {
+  @socket.add(text)
+  Net.shutdown(@socket)
+}
+
 pub fn Panel.send(edit self, request: Str) -> Text {
   @connection.send("{request}\n")
   @read()

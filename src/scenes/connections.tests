@@ -1,6 +1,8 @@
 // Bad, long and slow lines, a disk that fails, and shutdown.
 import server/scenarios { checkpoint, close, send_sigterm, set_disk_fault, wait, write_bytes }
-import ./helpers { check_closes, command, is_dropped_within, send, status, with_server }
+import ./helpers {
+  check_closes, check_stays_open, command, is_dropped_within, send, status, with_server,
+}
 
 with scenarios
 
@@ -10,6 +12,17 @@ test "a bad argument is refused, and a line that isn't a command closes the conn
     check_closes("tower", "HELLO\nVISIBILITY 9000", "ERR unknown")
     expect send("long", "VISIBILITY {"0".repeat(2_000)}9") == "ERR long"
     expect status("visibility") == "0"
+  })
+}
+
+test "each command gets `args` for the wrong words, but one in lower case is unknown" {
+  too_many = ["STATUS now", "ROWS north", "LIMITS north", "CIRCUITS north", "WATCH now"]
+  too_few = "LAMPS REPAIRS SELECT VISIBILITY LIMIT UNLIMIT FAIL REPAIR SIGNIN TAG UNTAG INSPECT"
+  with_server(() => {
+    for request in too_many { check_stays_open("tower", [(request, "ERR args")]) }
+    for request in too_few.words() { check_stays_open("tower", [(request, "ERR args")]) }
+
+    check_closes("tower", "status", "ERR unknown")
   })
 }
 

@@ -112,6 +112,39 @@ test "an inspected circuit with a failed regulator stays dead, and ramps up once
   })
 }
 
+test "a row with both circuits tagged can be inspected, and each comes up as its tag comes off" {
+  with_server(() => {
+    command("electrician", ["SIGNIN {token}", "TAG south a", "TAG south b", "INSPECT south"])
+    wait(3s)
+    check_status("tower", "state=inspecting dark=31 inspect=south {both_closed}")
+    expect send("tower", "LAMPS south").count(" unpowered ") == 31
+
+    command("electrician", ["UNTAG south a"])
+    wait(3s)
+    listing = send("tower", "CIRCUITS")
+    expect listing.contains("south a step=5 target=5 ")
+    expect listing.contains("south b step=0 target=0 ")
+    expect status("dark") == "15"
+  })
+}
+
+test "an inspection leaves the far approach dark, even if the selected one is wholly cut off" {
+  with_server(() => {
+    command("tower", ["VISIBILITY 2000", "SELECT 09"])
+    command("tower", ["FAIL REGULATOR approach09 a", "FAIL REGULATOR approach09 b"])
+    command("electrician", ["SIGNIN {token}", "INSPECT approach27"])
+    wait(3s)
+    check_settled([0, 3, 3, 3, 3, 3, 0])
+    expect status("state") == "unusable"
+
+    command("tower", ["SELECT 27"])
+    wait(3s)
+    check_settled([0, 3, 3, 3, 3, 3, 5])
+    same = "visibility=2000 brightness=3 09=unusable dark=30 min09=none inspect=approach27"
+    check_status("tower", "{same} runway=27 state=usable")
+  })
+}
+
 test "starting an inspection needs the sign-in, and a badly formed one gets its own error first" {
   with_server(() => {
     check_stays_open("caller", [

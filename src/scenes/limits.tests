@@ -122,6 +122,22 @@ test "a limit is refused if better weather would be judged more strictly" {
   })
 }
 
+test "a plain LIMIT leaves an easier one for better weather in force, until that's removed" {
+  with_server(() => {
+    command("electrician", ["SIGNIN {token}", "LIMIT north 8 2", "LIMIT north 16 2 FROM 1500"])
+    command("tower", ["VISIBILITY 2000", "SELECT 09", "FAIL LAMP north 7", "FAIL LAMP north 8"])
+    command("electrician", ["LIMIT north 4 1"])
+    wait(3s)
+    same = "runway=09 visibility=2000 brightness=3 dark=2"
+    open = "{same} state=usable {both_marginal} min09=1500 min27=1500"
+    check_status("tower", open)
+    expect send("watcher", "WATCH").lines() == ["OK", event_with(open)]
+
+    command("electrician", ["UNLIMIT north FROM 1500"])
+    expect events("watcher") == [event_with("{same} state=unusable {both_closed}")]
+  })
+}
+
 test "LIMITS goes by row and then by start, in whatever order they were set" {
   with_server(() => {
     command("electrician", ["SIGNIN {token}", "LIMIT north 16 1 FROM 1500"])

@@ -2,7 +2,7 @@
 import server/scenarios { wait }
 import ../layout { Row }
 import ./helpers {
-  both_marginal, check_status, check_stays_open, command, send, status, token, with_server,
+  both_marginal, check_status, check_stays_open, command, send, status, steps, token, with_server,
 }
 
 with scenarios
@@ -86,5 +86,23 @@ test "the repairs take a tag off sooner than change a lamp" {
     command("electrician", ["SIGNIN {token}", "LIMIT north 17 2", "TAG north a"])
     command("electrician", ["FAIL LAMP north 8"])
     expect send("electrician", "REPAIRS 09") == "OK 1\nUNTAG north a"
+  })
+}
+
+test "the repairs don't list the tag that the work needs, but once it's hung they list its UNTAG" {
+  with_server(() => {
+    command("tower", ["SELECT 09", "FAIL LAMP north 7", "FAIL LAMP north 8"])
+    wait(3s)
+    expect send("tower", "REPAIRS 09") == "OK 1\nREPAIR LAMP north 8"
+    expect steps("north") == "5 5"
+
+    command("electrician", ["SIGNIN {token}", "TAG north b"])
+    expect status("dark") == "16"
+    expect send("electrician", "REPAIRS 09") == "OK 2\nREPAIR LAMP north 8\nUNTAG north b"
+
+    command("electrician", ["REPAIR LAMP north 8", "UNTAG north b"])
+    expect status("state") == "ramping"
+    wait(3s)
+    check_status("tower", "runway=09 state=usable dark=1 {both_marginal}")
   })
 }

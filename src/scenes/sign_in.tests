@@ -24,6 +24,15 @@ test "a token may have spaces in it, which count exactly, and those around it do
   })
 }
 
+test "a token that's set as JSON may have a comma, and a wrong one closes even after the right one" {
+  with_server(tokens: `{"one, two":"nikos"}`, () => {
+    command("electrician", ["SIGNIN one, two", "TAG north a"])
+    check_closes("electrician", "SIGNIN one", "ERR token")
+    expect send("tower", "CIRCUITS")
+      .contains("north a step=0 target=0 supply=ok regulator=ok tagged=yes")
+  })
+}
+
 test "the longest token that fits on a line has 1,017 bytes" {
   longest = "x".repeat(1_017)
   with_server(tokens: "nikos:{longest}", () => {

@@ -26,6 +26,17 @@ test "a watcher who has been quiet for hours is told of each change, and can sti
   })
 }
 
+test "a second WATCH repeats the status, and doesn't double the events" {
+  with_server(() => {
+    for _ in 0..2 {
+      expect send("watcher", "WATCH").lines() == ["OK", event_with("")]
+    }
+
+    command("tower", ["VISIBILITY 800"])
+    expect events("watcher") == [event_with("visibility=800 brightness=4")]
+  })
+}
+
 test "after changes that race, a watcher's last event is the true status" {
   with_server(() => {
     _ = send("electrician", "WATCH")
