@@ -2,6 +2,7 @@
 must not panic
 
 import ./brightness { Visibility }
+import ./changes { ElectricianChange, OpenChange }
 import ./layout { Circuit, Direction, Lamp, Row, Supply }
 import ./outages { Fault }
 import ./patterns { Limit }
@@ -9,15 +10,10 @@ import ./schedule { LaterStart, RowLimit, Start }
 
 pub type Request =
   | query(Query)
-  | command(Command)
   | watch
   | sign_in(token: Text)
-  | repair(Fault)
-  | tag(Circuit)
-  | untag(Circuit)
-  | set_limit(RowLimit)
-  | remove_limit(Row, LaterStart)
-  | inspect(Row)
+  | open_change(OpenChange)
+  | electrician_change(ElectricianChange)
 
 // With a forecast, the answer is for that visibility and not the reported one.
 pub type Query =
@@ -27,13 +23,6 @@ pub type Query =
   | circuits
   | lamps(Row)
   | repairs(Direction, forecast: Visibility?)
-
-// The changes that any caller may make.
-pub type Command =
-  | select(Direction?)
-  | report_visibility(Visibility)
-  | fail_part(Fault)
-  | end_inspection
 
 // The caller gets "ERR" and the case's name.
 pub type ParseError =
@@ -55,24 +44,26 @@ pub fn parse(line: [u8]) -> Request fails ParseError {
     ["REPAIRS", direction] => :query(:repairs(parse_direction(direction), none))
     ["REPAIRS", direction, "AT", meters] =>
       :query(:repairs(parse_direction(direction), parse_number(meters)))
-    ["SELECT", "off"] => :command(:select(none))
-    ["SELECT", direction] => :command(:select(parse_direction(direction)))
-    ["VISIBILITY", meters] => :command(:report_visibility(parse_number(meters)))
-    ["LIMIT", row, total, together] => :set_limit(parse_limit(parse_row(row), total, together))
+    ["SELECT", "off"] => :open_change(:select(none))
+    ["SELECT", direction] => :open_change(:select(parse_direction(direction)))
+    ["VISIBILITY", meters] => :open_change(:report_visibility(parse_number(meters)))
+    ["LIMIT", row, total, together] =>
+      :electrician_change(:set_limit(parse_limit(parse_row(row), total, together)))
     ["LIMIT", row, total, together, "FROM", meters] => {
       setting = parse_limit(parse_row(row), total, together)
-      :set_limit(RowLimit { ..setting, from: parse_start(meters) })
+      :electrician_change(:set_limit(RowLimit { ..setting, from: parse_start(meters) }))
     }
-    ["UNLIMIT", row, "FROM", meters] => :remove_limit(parse_row(row), parse_later_start(meters))
-    ["FAIL", ..] => :command(:fail_part(parse_part(words[1..])))
-    ["REPAIR", ..] => :repair(parse_part(words[1..]))
+    ["UNLIMIT", row, "FROM", meters] =>
+      :electrician_change(:remove_limit(parse_row(row), parse_later_start(meters)))
+    ["FAIL", ..] => :open_change(:fail_part(parse_part(words[1..])))
+    ["REPAIR", ..] => :electrician_change(:repair(parse_part(words[1..])))
     ["WATCH"] => :watch
     // A token may have white space in it, so it's the rest of the line and not a word.
     ["SIGNIN", _, ..] => :sign_in(text.trim().trim_prefix("SIGNIN").trim())
-    ["TAG", row, supply] => :tag(parse_circuit(row, supply))
-    ["UNTAG", row, supply] => :untag(parse_circuit(row, supply))
-    ["INSPECT", "off"] => :command(:end_inspection)
-    ["INSPECT", row] => :inspect(parse_row(row))
+    ["TAG", row, supply] => :electrician_change(:tag(parse_circuit(row, supply)))
+    ["UNTAG", row, supply] => :electrician_change(:untag(parse_circuit(row, supply)))
+    ["INSPECT", "off"] => :open_change(:end_inspection)
+    ["INSPECT", row] => :electrician_change(:inspect(parse_row(row)))
     [word, ..] if is_command(word) => fail ParseError.args
     else => fail ParseError.unknown
   }

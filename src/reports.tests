@@ -1,6 +1,6 @@
 // The claims stop short of the text, so these tests check the replies as a panel would read them.
+import ./changes { ElectricianChange }
 import ./model { expected_line, longest_run, worst_of }
-import ./protocol { Request }
 import ./schedule { RowLimit }
 import ./sign_in
 
@@ -88,6 +88,6 @@ test "a marginal direction has a lamp that would close it" (
 }
 
 test "each job reads back as the command that clears it" (job: Outage) {
-  expected: Request = if job is :tag(circuit) { :untag(circuit) } else { :repair(job) }
-  expect protocol.parse(job_line(job)) == expected
+  expected: ElectricianChange = if job is :tag(circuit) { :untag(circuit) } else { :repair(job) }
+  expect protocol.parse(job_line(job)) == :electrician_change(expected)
 }

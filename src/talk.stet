@@ -3,10 +3,10 @@ import error
 import net
 import server/config
 import server/listener
-import ./airfield { Airfield, adds_only, keeps_steps }
+import ./airfield { Airfield }
+import ./changes
 import ./hang_up { Leftovers }
-import ./layout { Circuit }
-import ./protocol { Command, ParseError, Request }
+import ./protocol { ParseError, Request }
 import ./reports
 import ./schedule { Refusal }
 import ./sign_in { Electrician }
@@ -118,29 +118,29 @@ fn Session.respond(edit self, request: Request, socket: net.Conn, tokens: config
 
   // A tag comes off only when the electrician asks for that very one.
   claim before Airfield.untag(_, _, circuit) {
-    request == :untag(circuit) and (old @electrician) is not none
+    request == :electrician_change(:untag(circuit)) and (old @electrician) is not none
   }
 
   // A failure is cleared only when the electrician reports that very repair.
   claim before Airfield.repair(_, _, fault) {
-    request == :repair(fault) and (old @electrician) is not none
+    request == :electrician_change(:repair(fault)) and (old @electrician) is not none
   }
 
   // A limit changes only when the electrician asks for that very one.
   claim before Airfield.set_limit(_, _, setting) {
-    request == :set_limit(setting) and (old @electrician) is not none
+    request == :electrician_change(:set_limit(setting)) and (old @electrician) is not none
   }
 
   claim before Airfield.remove_limit(_, _, row, from) {
-    request == :remove_limit(row, from) and (old @electrician) is not none
+    request == :electrician_change(:remove_limit(row, from)) and (old @electrician) is not none
   }
 
   // An inspection starts or moves only as the electrician asks, and ends only when someone asks.
   claim before Airfield.inspect(_, _, row) {
-    request == :inspect(row) and (old @electrician) is not none
+    request == :electrician_change(:inspect(row)) and (old @electrician) is not none
   }
 
-  claim before Airfield.end_inspection(_) { request == :command(:end_inspection) }
+  claim before Airfield.end_inspection(_) { request == :open_change(:end_inspection) }
 
   // A new airfield would have no tags. The exception is for the store, and not for these closures.
   claim never uses Airfield.new except [state.change, state.current]
@@ -148,81 +148,16 @@ fn Session.respond(edit self, request: Request, socket: net.Conn, tokens: config
   match request {
     // An answer can take some work, and a caller that has hung up won't read it.
     :query(query) => if @leftovers is none { return reports.answer(state.current(), query) }
-    :command(command) => state.change(airfield => obey(edit airfield, command))
     :watch => @last_event = ""  // This matches no status, so the first event follows at once.
     :sign_in(token) => @electrician = sign_in.verify(socket, token, tokens) else fail Denial.token
-    :repair(fault) => {
+    :open_change(change) => state.change(airfield => changes.obey_anyone(edit airfield, change))
+    :electrician_change(change) => {
       electrician = @electrician else fail Denial.denied
-      state.change(airfield => airfield.repair(electrician, fault))
-    }
-    :tag(circuit) => {
-      electrician = @electrician else fail Denial.denied
-      state.change(airfield => airfield.tag(electrician, circuit))
-    }
-    :untag(circuit) => {
-      electrician = @electrician else fail Denial.denied
-      state.change(airfield => airfield.untag(electrician, circuit))
-    }
-    :set_limit(setting) => {
-      electrician = @electrician else fail Denial.denied
-      state.change(airfield => airfield.set_limit(electrician, setting))
-    }
-    :remove_limit(row, from) => {
-      electrician = @electrician else fail Denial.denied
-      state.change(airfield => airfield.remove_limit(electrician, row, from))
-    }
-    :inspect(row) => {
-      electrician = @electrician else fail Denial.denied
-      state.change(airfield => airfield.inspect(electrician, row))
+      state.change(airfield => changes.obey_electrician(edit airfield, electrician, change))
     }
   }
 
   "OK"
-}
-
-// All that a command does to the airfield.
-spec fn is_effect_of(command: Command, before: Airfield, after: Airfield) -> Bool {
-  if command is :fail_part(fault) { return adds_only(before, after, fault) }
-
-  direction = if command is :select(chosen) { chosen } else { before.direction }
-  visibility = if command is :report_visibility(meters) { meters } else { before.visibility }
-  inspected = if command is :end_inspection { none } else { before.inspected }
-  after.direction == direction
-    and after.visibility == visibility
-    and identical(after.outages, before.outages)
-    and keeps_steps(before, after)
-    and identical(after.limits, before.limits)
-    and after.inspected == inspected
-}
-
-fn obey(edit airfield: Airfield, command: Command) {
-  claim is_effect_of(command, old airfield, airfield)
-
-  // No command turns a circuit up. That's left to the ramp, and its interlock.
-  claim every circuit: Circuit { airfield.step(circuit) <= (old airfield).step(circuit) }
-
-  // Nothing that the tower can send changes a limit.
-  claim identical(airfield.limits, old airfield.limits)
-
-  // Nothing that the tower can send starts or moves an inspection.
-  claim airfield.inspected is none or airfield.inspected == old airfield.inspected
-
-  // Nothing that the tower can send clears a failure.
-  claim airfield.outages.has_all(old airfield.outages)
-
-  // Nothing that the tower can send takes a tag off, or puts current in a tagged circuit.
-  claim every circuit: Circuit {
-    if (old airfield).is_tagged(circuit) {
-      airfield.is_tagged(circuit) and airfield.step(circuit) == 0
-    }
-  }
-
-  match command {
-    :select(direction) => airfield.select(direction)
-    :report_visibility(visibility) => airfield.report_visibility(visibility)
-    :fail_part(fault) => airfield.fail_part(fault)
-    :end_inspection => airfield.end_inspection()
-  }
 }
 
 // The listener calls this whenever a connection ends, unless handle_connection returned normally.
