@@ -10,6 +10,8 @@ import ./repairs
 import ./usability { Limits }
 
 pub fn answer(airfield: Airfield, query: Query) -> Text {
+  claim never uses Airfield.new  // A new airfield would show no tags.
+
   match query {
     :status => "OK {status(airfield)}"
     :rows(forecast) => {

@@ -6,7 +6,7 @@ import server/listener
 import ./airfield { Airfield }
 import ./changes
 import ./hang_up { Leftovers }
-import ./protocol { ParseError, Request }
+import ./protocol { ParseError, Query, Request }
 import ./reports
 import ./schedule { Refusal }
 import ./sign_in { Electrician }
@@ -22,48 +22,56 @@ pub const options: listener.Options = listener.Options {
 }
 
 // What a connection remembers between requests.
-type Session {
-  electrician: Electrician? = none,
-  // The status that a watcher was last sent. It's none for other callers.
-  last_event: Text? = none,
-  // Once the caller has hung up, its lines come from here, and nothing more is sent.
-  leftovers: Leftovers? = none,
-}
+type Session { electrician: Electrician? = none, watch: Watch = :off }
+
+type Watch =
+  | off
+  | starting            // The caller has just sent WATCH, and is owed the status as it stands.
+  | told(status: Text)  // This is the last status that it was sent.
+
+// What came of a line. Any change has been saved by now, and what's left is to tell the caller.
+type Outcome =
+  | done
+  | asked(Query)
+  | refused(word: Text)
+  | closing(word: Text)  // The lines after this one aren't obeyed.
 
 type Denial =
   | denied  // Only the electrician may do that.
   | token   // The token is wrong.
 
 pub fn handle_connection(edit connection: listener.Connection, tokens: config.Tokens) {
-  var session = Session {}
-  loop {
-    line = session.next_line(edit connection)
-    reply = session.respond(protocol.parse(line), connection.socket, tokens) catch e {
-      match e {
-        // The caller may be speaking another protocol, so its later lines mustn't run as commands.
-        ParseError(:unknown) => return connection.send("ERR unknown\n")
-        ParseError(reason) => "ERR {reason.name}"
-        Denial(:denied) => "ERR denied"
-        Denial(:token) => return connection.send("ERR token\n")
-        Refusal(reason) => "ERR {reason.name}"
-        error.Error(failure) => {
-          Log.line("can't save a change: {failure}")
-          return connection.send("ERR down\n")
-        }
-      }
-    }
+  // Answers and events change nothing, so the claims on `carry_out` cover all that a caller does.
+  claim never uses state.change except [Session.carry_out]
 
-    session.send_reply(edit connection, reply)
+  var session = Session {}
+  word = session.converse(edit connection, tokens) catch reason {
+    var leftovers = hang_up.take_over(connection, reason)
+    return session.obey_leftovers(edit leftovers, connection.socket, tokens)
   }
+
+  connection.send("ERR {word}\n")
 }
 
-fn Session.send_reply(edit self, edit connection: listener.Connection, reply: Str) {
-  if @leftovers is not none { return }
-  {
+// ## While the caller is there
+
+// Replies to each line, until one gets an error that closes the connection. Returns its word.
+fn Session.converse(
+  edit self,
+  edit connection: listener.Connection,
+  tokens: config.Tokens,
+) -> Text {
+  loop {
+    line = @next_line(edit connection)
+    reply: Text = match @obey_line(line, connection.socket, tokens) {
+      :done => "OK"
+      :asked(query) => reports.answer(state.current(), query)
+      :refused(word) => "ERR {word}"
+      :closing(word) => return word
+    }
+
     hang_up.read_ahead(edit connection)
     send_now(edit connection, reply)
-  } catch reason {
-    @leftovers = hang_up.take_over(connection, reason)
   }
 }
 
@@ -74,29 +82,19 @@ fn send_now(edit connection: listener.Connection, text: Str) {
   connection.flush()
 }
 
-fn Session.next_line(edit self, edit connection: listener.Connection) -> List<u8> {
-  loop {
-    if edit @leftovers is some(leftovers) { return leftovers.read_line(max_line_size) }
-    return @wait_for_line(edit connection) catch reason {
-      @leftovers = hang_up.take_over(connection, reason)
-      continue
-    }
-  }
-}
-
 // Waits for a request, and meanwhile sends a watcher each new status. One that falls behind skips
 // to the latest, so it holds nobody up.
-fn Session.wait_for_line(edit self, edit connection: listener.Connection) -> List<u8> {
+fn Session.next_line(edit self, edit connection: listener.Connection) -> List<u8> {
   connection.mark_idle()  // A shutdown doesn't wait for a connection that is between requests.
-  if @last_event is none { return connection.read_line(max_line_size) }
+  if @watch is :off { return connection.read_line(max_line_size) }
 
   loop {
     airfield = state.current()
     status = reports.status(airfield)
-    if @last_event != status {
+    if not (@watch is :told(last) and last == status) {
       send_now(edit connection, "EVENT {status}")
       connection.mark_idle()
-      @last_event = status
+      @watch = :told(status)
     }
 
     news = state.watch_for_change(airfield) catch e {
@@ -108,7 +106,47 @@ fn Session.wait_for_line(edit self, edit connection: listener.Connection) -> Lis
   }
 }
 
-fn Session.respond(edit self, request: Request, socket: net.Conn, tokens: config.Tokens) -> Text {
+// ## Once it has hung up
+
+// The lines that it left have the same effect as if it had stayed. But nothing is sent, and no
+// answer is worked out.
+fn Session.obey_leftovers(
+  edit self,
+  edit leftovers: Leftovers,
+  socket: net.Conn,
+  tokens: config.Tokens,
+) {
+  loop {
+    line = leftovers.read_line(max_line_size)
+    if @obey_line(line, socket, tokens) is :closing(_) { return }
+  }
+}
+
+// ## One line
+
+fn Session.obey_line(edit self, line: [u8], socket: net.Conn, tokens: config.Tokens) -> Outcome {
+  @carry_out(protocol.parse(line), socket, tokens) catch e {
+    match e {
+      // The caller may be speaking another protocol, so its later lines mustn't run as commands.
+      ParseError(:unknown) => :closing("unknown")
+      ParseError(reason) => :refused(reason.name)
+      Denial(:denied) => :refused("denied")
+      Denial(:token) => :closing("token")
+      Refusal(reason) => :refused(reason.name)
+      error.Error(failure) => {
+        Log.line("can't save a change: {failure}")
+        :closing("down")
+      }
+    }
+  }
+}
+
+fn Session.carry_out(
+  edit self,
+  request: Request,
+  socket: net.Conn,
+  tokens: config.Tokens,
+) -> Outcome {
   // A change is confirmed only once the store has accepted it, and other requests change nothing.
   claim if request is :query(_) | :watch | :sign_in(_) {
     state.change never called
@@ -146,9 +184,8 @@ fn Session.respond(edit self, request: Request, socket: net.Conn, tokens: config
   claim never uses Airfield.new except [state.change, state.current]
 
   match request {
-    // An answer can take some work, and a caller that has hung up won't read it.
-    :query(query) => if @leftovers is none { return reports.answer(state.current(), query) }
-    :watch => @last_event = ""  // This matches no status, so the first event follows at once.
+    :query(query) => return :asked(query)
+    :watch => @watch = :starting
     :sign_in(token) => @electrician = sign_in.verify(socket, token, tokens) else fail Denial.token
     :open_change(change) => state.change(airfield => changes.obey_anyone(edit airfield, change))
     :electrician_change(change) => {
@@ -157,7 +194,7 @@ fn Session.respond(edit self, request: Request, socket: net.Conn, tokens: config
     }
   }
 
-  "OK"
+  :done
 }
 
 // The listener calls this whenever a connection ends, unless handle_connection returned normally.
