@@ -1,0 +1,57 @@
+// The direction, the visibility, the limits and the inspection.
+part of airfield
+
+// ## The tower's controls
+
+pub fn Airfield.select(edit self, direction: Direction?) { @direction = direction }
+
+pub fn Airfield.report_visibility(edit self, visibility: Visibility) { @visibility = visibility }
+
+// ## The electrician's limits
+
+pub fn Airfield.set_limit(edit self, _by: Electrician, setting: RowLimit) {
+  claim fails == ((old @limits).refusal(setting) is not none)
+  claim if fails { identical(@limits, old @limits) }
+  claim if succeeds { schedule.sets_only(old @limits, @limits, setting) }
+
+  // Nothing else changes.
+  claim identical(self, Airfield { ..old self, limits: @limits })
+
+  @limits.set(setting)
+}
+
+pub fn Airfield.remove_limit(edit self, _by: Electrician, row: Row, from: LaterStart) {
+  claim schedule.removes_only(old @limits, @limits, row, from)
+
+  // Nothing else changes.
+  claim identical(self, Airfield { ..old self, limits: @limits })
+
+  @limits.remove(row, from)
+}
+
+// The limits that apply at the reported visibility.
+pub fn Airfield.current_limits(self) -> Limits {
+  claim every setting: RowLimit {
+    if @limits.applies(setting, @visibility) { result.of(setting.row) == setting.limit }
+  }
+
+  @limits.at(@visibility)
+}
+
+// ## Inspections
+
+pub fn Airfield.inspect(edit self, _by: Electrician, row: Row) {
+  // The outages, the limits and the visibility stay as they were, and the judgments go by those.
+  claim identical(self, Airfield { ..old self, inspected: row })
+  claim stays_usable(old self, self)
+
+  @inspected = row
+}
+
+// Anyone may do this, since a row that was forgotten at full brightness could dazzle a pilot.
+pub fn Airfield.end_inspection(edit self) {
+  claim identical(self, Airfield { ..old self, inspected: none })
+  claim stays_usable(old self, self)
+
+  @inspected = none
+}

@@ -1,0 +1,102 @@
+// What the tower is told in `state`.
+part of airfield
+
+// Whether the row has a lamp that works, on a circuit that's live.
+spec fn Airfield.shows_light(self, row: Row) -> Bool {
+  any lamp: Lamp {
+    lamp.row == row and not @outages.has(:lamp(lamp)) and @step(lamp.circuit()) > 0
+  }
+}
+
+// The far approach is out, and each other circuit is either cut off, or at least as bright as the
+// visibility calls for.
+spec fn Airfield.is_lit_for(self, direction: Direction) -> Bool {
+  not @is_on(far_approach(direction)) and every circuit: Circuit {
+    if circuit.row != far_approach(direction)
+        and every outage in @outages { not cuts(outage, circuit) } {
+      @step(circuit) >= brightness.step_for(@visibility)
+    }
+  }
+}
+
+// A circuit that's too bright, as in an inspection or while it dims, doesn't hold up a landing.
+fn Airfield.is_ready(self, circuit: Circuit, direction: Direction) -> Bool {
+  if not circuit.row.serves(direction) { return @step(circuit) == 0 }
+  not can_energize(@outages, circuit) or @step(circuit) >= @brightness()
+}
+
+// What the tower is told about the direction that it has selected.
+pub type Verdict = off | inspecting | ramping | usable | unusable
+
+pub fn Airfield.verdict(self) -> Verdict {
+  // The lights are called off exactly when nobody has asked for any and every circuit is dead.
+  claim (result is :off)
+    == (@direction is none
+      and @inspected is none
+      and every circuit: Circuit { @step(circuit) == 0 })
+
+  claim (result is :inspecting) == (@direction is none and @inspected is not none and @is_settled())
+  claim if @direction is none { result is :off | :inspecting | :ramping }
+
+  // The tower is never told `off` while a lamp is alight.
+  claim every row: Row {
+    if @shows_light(row) { result is not :off }
+  }
+
+  claim if @direction is some(direction) {
+    (result is :unusable) == not usability.allows_landing(@outages, @current_limits(), direction)
+  }
+
+  // No plane is cleared until every circuit that the judgment counted on is bright enough, and
+  // the far approach is off. Nor is one kept waiting after that.
+  claim if @direction is some(direction) {
+    (result is :usable)
+      == (usability.allows_landing(@outages, @current_limits(), direction)
+        and @is_lit_for(direction))
+  }
+
+  // A pilot who's cleared sees nothing at the wrong end, and no working lamp that's too dim.
+  claim every direction: Direction, lamp: Lamp {
+    if result is :usable and @direction == direction {
+      if lamp.row == far_approach(direction) {
+        @step(lamp.circuit()) == 0
+      } else {
+        usability.is_out(@outages, lamp.row, lamp.number)
+          or @step(lamp.circuit()) >= brightness.step_for(@visibility)
+      }
+    }
+  }
+
+  // Whatever limits were set or saved, a pilot who's cleared has some light in each row.
+  claim every direction: Direction, row: Row {
+    if result is :usable and @direction == direction and row != far_approach(direction) {
+      @shows_light(row)
+    }
+  } by {
+    usability.needed_row_has_a_lamp(@outages, @current_limits(), direction, row)
+    lit_row_shows_light(self, direction, row)
+  }
+
+  if @direction is some(direction) {
+    if not usability.is_usable(@outages, @current_limits(), direction) { return :unusable }
+    is_lit = layout.all_circuits().all(circuit => @is_ready(circuit, direction))
+    return if is_lit { :usable } else { :ramping }
+  }
+
+  if not @is_steady() { return :ramping }
+  if @inspected is none { :off } else { :inspecting }
+}
+
+proof fn lit_row_shows_light(airfield: Airfield, direction: Direction, row: Row) {
+  require airfield.is_lit_for(direction), row != far_approach(direction)
+  require not usability.is_wholly_dark(airfield.outages, row)
+
+  claim airfield.shows_light(row)
+
+  prove every number in 1..=row.lamps {
+    spec lamp = Lamp { row, number }
+    if not usability.is_out(airfield.outages, row, number) {
+      not airfield.outages.has(:lamp(lamp)) and airfield.step(lamp.circuit()) > 0
+    }
+  }
+}
