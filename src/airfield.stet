@@ -1,5 +1,8 @@
 // The state of the lighting. Other modules can't write its fields, so the claims here cover every
 // command. This file has the rules that always hold, and each part has those of its own methods.
+//
+// To say that nothing else changes, a claim has `identical(after, Airfield { ..before, … })` with
+// the fields that may. That also covers any field that's added later.
 must not panic
 
 part airfield/settings, airfield/faults_and_tags, airfield/ramps, airfield/verdict
@@ -55,14 +58,6 @@ pub fn Airfield.is_tagged(self, circuit: Circuit) -> Bool { @outages.has(:tag(ci
 
 spec fn Airfield.is_on(self, row: Row) -> Bool {
   @step(Circuit { row, supply: :a }) > 0 or @step(Circuit { row, supply: :b }) > 0
-}
-
-// The direction, the visibility, the limits and the inspection are as they were.
-spec fn keeps_settings(before: Airfield, after: Airfield) -> Bool {
-  after.direction == before.direction
-    and after.visibility == before.visibility
-    and identical(after.limits, before.limits)
-    and after.inspected == before.inspected
 }
 
 // A plane that has been cleared isn't sent around.

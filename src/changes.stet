@@ -1,7 +1,7 @@
 // The changes that a caller can ask for, grouped by who may make them.
 must not panic
 
-import ./airfield { Airfield, adds_only, keeps_steps }
+import ./airfield { Airfield, adds_only, inspects_only, reports_only, selects_only }
 import ./brightness { Visibility }
 import ./layout { Circuit, Direction, Row }
 import ./outages { Fault }
@@ -18,17 +18,12 @@ pub type OpenChange =
 
 // All that an open change does to the airfield.
 spec fn is_effect_of(change: OpenChange, before: Airfield, after: Airfield) -> Bool {
-  if change is :fail_part(fault) { return adds_only(before, after, fault) }
-
-  direction = if change is :select(chosen) { chosen } else { before.direction }
-  visibility = if change is :report_visibility(meters) { meters } else { before.visibility }
-  inspected = if change is :end_inspection { none } else { before.inspected }
-  after.direction == direction
-    and after.visibility == visibility
-    and identical(after.outages, before.outages)
-    and keeps_steps(before, after)
-    and identical(after.limits, before.limits)
-    and after.inspected == inspected
+  match change {
+    :select(direction) => selects_only(before, after, direction)
+    :report_visibility(visibility) => reports_only(before, after, visibility)
+    :fail_part(fault) => adds_only(before, after, fault)
+    :end_inspection => inspects_only(before, after, none)
+  }
 }
 
 pub fn obey_anyone(edit airfield: Airfield, change: OpenChange) {

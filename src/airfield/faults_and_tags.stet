@@ -1,13 +1,9 @@
 // Recording and clearing outages. One that cuts off a circuit kills it at once.
 part of airfield
 
-pub spec fn keeps_steps(before: Airfield, after: Airfield) -> Bool {
-  every circuit: Circuit { after.step(circuit) == before.step(circuit) }
-}
-
 // This outage is recorded, the circuits that it cuts are dead, and nothing else has changed.
 pub spec fn adds_only(before: Airfield, after: Airfield, outage: Outage) -> Bool {
-  keeps_settings(before, after)
+  identical(after, Airfield { ..before, outages: after.outages, steps: after.steps })
     and (every other: Outage {
       after.outages.has(other) == (other == outage or before.outages.has(other))
     })
@@ -18,9 +14,9 @@ pub spec fn adds_only(before: Airfield, after: Airfield, outage: Outage) -> Bool
 
 // This outage is gone, and nothing else has changed.
 spec fn clears_only(before: Airfield, after: Airfield, outage: Outage) -> Bool {
-  keeps_settings(before, after) and keeps_steps(before, after) and every other: Outage {
+  (every other: Outage {
     after.outages.has(other) == (other != outage and before.outages.has(other))
-  }
+  }) and identical(after, Airfield { ..before, outages: after.outages })
 }
 
 pub fn Airfield.fail_part(edit self, fault: Fault) { @add_outage(fault) }

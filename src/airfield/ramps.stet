@@ -78,7 +78,7 @@ spec fn Airfield.is_opposed(self, circuit: Circuit) -> Bool {
 
 // Moves each circuit one step toward its target.
 pub fn Airfield.ramp(edit self) {
-  claim identical(@outages, old @outages) and keeps_settings(old self, self)
+  claim identical(self, Airfield { ..old self, steps: @steps })
   claim stays_usable(old self, self)
 
   // **Ramping.** No circuit jumps a step, or moves away from its target.

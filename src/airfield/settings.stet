@@ -3,9 +3,25 @@ part of airfield
 
 // ## The tower's controls
 
-pub fn Airfield.select(edit self, direction: Direction?) { @direction = direction }
+pub spec fn selects_only(before: Airfield, after: Airfield, direction: Direction?) -> Bool {
+  identical(after, Airfield { ..before, direction })
+}
 
-pub fn Airfield.report_visibility(edit self, visibility: Visibility) { @visibility = visibility }
+pub fn Airfield.select(edit self, direction: Direction?) {
+  claim selects_only(old self, self, direction)
+
+  @direction = direction
+}
+
+pub spec fn reports_only(before: Airfield, after: Airfield, visibility: Visibility) -> Bool {
+  identical(after, Airfield { ..before, visibility })
+}
+
+pub fn Airfield.report_visibility(edit self, visibility: Visibility) {
+  claim reports_only(old self, self, visibility)
+
+  @visibility = visibility
+}
 
 // ## The electrician's limits
 
@@ -13,8 +29,6 @@ pub fn Airfield.set_limit(edit self, _by: Electrician, setting: RowLimit) {
   claim fails == ((old @limits).refusal(setting) is not none)
   claim if fails { identical(@limits, old @limits) }
   claim if succeeds { schedule.sets_only(old @limits, @limits, setting) }
-
-  // Nothing else changes.
   claim identical(self, Airfield { ..old self, limits: @limits })
 
   @limits.set(setting)
@@ -22,8 +36,6 @@ pub fn Airfield.set_limit(edit self, _by: Electrician, setting: RowLimit) {
 
 pub fn Airfield.remove_limit(edit self, _by: Electrician, row: Row, from: LaterStart) {
   claim schedule.removes_only(old @limits, @limits, row, from)
-
-  // Nothing else changes.
   claim identical(self, Airfield { ..old self, limits: @limits })
 
   @limits.remove(row, from)
@@ -40,9 +52,13 @@ pub fn Airfield.current_limits(self) -> Limits {
 
 // ## Inspections
 
+// The outages, the limits and the visibility stay as they were, and the judgments go by those.
+pub spec fn inspects_only(before: Airfield, after: Airfield, row: Row?) -> Bool {
+  identical(after, Airfield { ..before, inspected: row })
+}
+
 pub fn Airfield.inspect(edit self, _by: Electrician, row: Row) {
-  // The outages, the limits and the visibility stay as they were, and the judgments go by those.
-  claim identical(self, Airfield { ..old self, inspected: row })
+  claim inspects_only(old self, self, row)
   claim stays_usable(old self, self)
 
   @inspected = row
@@ -50,7 +66,7 @@ pub fn Airfield.inspect(edit self, _by: Electrician, row: Row) {
 
 // Anyone may do this, since a row that was forgotten at full brightness could dazzle a pilot.
 pub fn Airfield.end_inspection(edit self) {
-  claim identical(self, Airfield { ..old self, inspected: none })
+  claim inspects_only(old self, self, none)
   claim stays_usable(old self, self)
 
   @inspected = none
