@@ -29,30 +29,34 @@ spec fn is_effect_of(change: OpenChange, before: Airfield, after: Airfield) -> B
 pub fn obey_anyone(edit airfield: Airfield, change: OpenChange) {
   claim is_effect_of(change, old airfield, airfield)
 
-  // No command turns a circuit up. That's left to the ramp, and its interlock.
-  claim every circuit: Circuit { airfield.step(circuit) <= (old airfield).step(circuit) }
-
-  // Nothing that the tower can send changes a limit.
-  claim identical(airfield.limits, old airfield.limits)
-
-  // Nothing that the tower can send starts or moves an inspection.
-  claim airfield.inspected is none or airfield.inspected == old airfield.inspected
-
-  // Nothing that the tower can send clears a failure.
-  claim airfield.outages.has_all(old airfield.outages)
-
-  // Nothing that the tower can send takes a tag off, or puts current in a tagged circuit.
-  claim every circuit: Circuit {
-    if (old airfield).is_tagged(circuit) {
-      airfield.is_tagged(circuit) and airfield.step(circuit) == 0
-    }
-  }
-
   match change {
     :select(direction) => airfield.select(direction)
     :report_visibility(visibility) => airfield.report_visibility(visibility)
     :fail_part(fault) => airfield.fail_part(fault)
     :end_inspection => airfield.end_inspection()
+  }
+}
+
+// **The harms that no open change can do.** These follow from `is_effect_of`, and are stated apart
+// so that they also judge the effect of any change that's added to it.
+pub proof fn open_change_is_harmless(change: OpenChange, before: Airfield, after: Airfield) {
+  require is_effect_of(change, before, after)
+
+  // None turns a circuit up. That's left to the ramp, and its interlock.
+  claim every circuit: Circuit { after.step(circuit) <= before.step(circuit) }
+
+  // None changes a limit.
+  claim identical(after.limits, before.limits)
+
+  // None starts or moves an inspection.
+  claim after.inspected is none or after.inspected == before.inspected
+
+  // None clears a failure.
+  claim after.outages.has_all(before.outages)
+
+  // None takes a tag off, or puts current in a tagged circuit.
+  claim every circuit: Circuit {
+    if before.is_tagged(circuit) { after.is_tagged(circuit) and after.step(circuit) == 0 }
   }
 }
 

@@ -1,13 +1,6 @@
 // What the tower is told in `state`.
 part of airfield
 
-// Whether the row has a lamp that works, on a circuit that's live.
-spec fn Airfield.shows_light(self, row: Row) -> Bool {
-  any lamp: Lamp {
-    lamp.row == row and not @outages.has(:lamp(lamp)) and @step(lamp.circuit()) > 0
-  }
-}
-
 // The far approach is out, and each other circuit is either cut off, or at least as bright as the
 // visibility calls for.
 spec fn Airfield.is_lit_for(self, direction: Direction) -> Bool {
@@ -28,6 +21,7 @@ fn Airfield.is_ready(self, circuit: Circuit, direction: Direction) -> Bool {
 // What the tower is told about the direction that it has selected.
 pub type Verdict = off | inspecting | ramping | usable | unusable
 
+// Between them, these claims fix the result for every airfield.
 pub fn Airfield.verdict(self) -> Verdict {
   // The lights are called off exactly when nobody has asked for any and every circuit is dead.
   claim (result is :off)
@@ -37,11 +31,6 @@ pub fn Airfield.verdict(self) -> Verdict {
 
   claim (result is :inspecting) == (@direction is none and @inspected is not none and @is_settled())
   claim if @direction is none { result is :off | :inspecting | :ramping }
-
-  // The tower is never told `off` while a lamp is alight.
-  claim every row: Row {
-    if @shows_light(row) { result is not :off }
-  }
 
   claim if @direction is some(direction) {
     (result is :unusable) == not usability.allows_landing(@outages, @current_limits(), direction)
@@ -55,28 +44,6 @@ pub fn Airfield.verdict(self) -> Verdict {
         and @is_lit_for(direction))
   }
 
-  // A pilot who's cleared sees nothing at the wrong end, and no working lamp that's too dim.
-  claim every direction: Direction, lamp: Lamp {
-    if result is :usable and @direction == direction {
-      if lamp.row == far_approach(direction) {
-        @step(lamp.circuit()) == 0
-      } else {
-        usability.is_out(@outages, lamp.row, lamp.number)
-          or @step(lamp.circuit()) >= brightness.step_for(@visibility)
-      }
-    }
-  }
-
-  // Whatever limits were set or saved, a pilot who's cleared has some light in each row.
-  claim every direction: Direction, row: Row {
-    if result is :usable and @direction == direction and row != far_approach(direction) {
-      @shows_light(row)
-    }
-  } by {
-    usability.needed_row_has_a_lamp(@outages, @current_limits(), direction, row)
-    lit_row_shows_light(self, direction, row)
-  }
-
   if @direction is some(direction) {
     if not usability.is_usable(@outages, @current_limits(), direction) { return :unusable }
     is_lit = layout.all_circuits().all(circuit => @is_ready(circuit, direction))
@@ -85,6 +52,47 @@ pub fn Airfield.verdict(self) -> Verdict {
 
   if not @is_steady() { return :ramping }
   if @inspected is none { :off } else { :inspecting }
+}
+
+// ## The harms that the verdict rules out
+//
+// Each follows from its claims, and is stated apart so that a change to those can't lose it.
+
+// Whether the row has a lamp that works, on a circuit that's live.
+spec fn Airfield.shows_light(self, row: Row) -> Bool {
+  any lamp: Lamp {
+    lamp.row == row and not @outages.has(:lamp(lamp)) and @step(lamp.circuit()) > 0
+  }
+}
+
+// The tower is never told `off` while a lamp is alight.
+pub proof fn off_is_dark(airfield: Airfield, row: Row) {
+  claim if airfield.shows_light(row) { airfield.verdict() is not :off }
+}
+
+// A pilot who's cleared sees nothing at the wrong end, and no working lamp that's too dim.
+pub proof fn usable_is_bright_enough(airfield: Airfield, direction: Direction, lamp: Lamp) {
+  spec step = airfield.step(lamp.circuit())
+  claim if airfield.verdict() is :usable and airfield.direction == direction {
+    if lamp.row == far_approach(direction) {
+      step == 0
+    } else {
+      usability.is_out(airfield.outages, lamp.row, lamp.number)
+        or step >= brightness.step_for(airfield.visibility)
+    }
+  }
+}
+
+// Whatever limits were set or saved, a pilot who's cleared has some light in each row.
+pub proof fn usable_lights_each_row(airfield: Airfield, direction: Direction, row: Row) {
+  claim if airfield.verdict() is :usable
+      and airfield.direction == direction
+      and row != far_approach(direction) {
+    airfield.shows_light(row)
+  } by {
+    usability.needed_row_has_a_lamp(airfield.outages, airfield.current_limits(), direction, row)
+    lit_row_shows_light(airfield, direction, row)
+  }
 }
 
 proof fn lit_row_shows_light(airfield: Airfield, direction: Direction, row: Row) {
