@@ -19,7 +19,7 @@ pub type Airfield {
   pub readonly direction: Direction? = none,  // With none, the lights are switched off.
   pub readonly visibility: Visibility = 0,    // Assume the worst until the first report.
   pub readonly outages: Set<Outage> = Set(),
-  pub readonly limits: Schedule = Schedule(),
+  pub readonly schedule: Schedule = Schedule(),
   steps: Map<Circuit, Step> = Map(),    // A circuit that isn't here is at 0.
   pub readonly inspected: Row? = none,  // The row that the electrician has asked to have lit.
 }
@@ -37,7 +37,7 @@ pub type Airfield {
   // Only `repair` and `untag`, which take an Electrician, clear an outage of any kind.
   claim every method except [repair, untag, clear_outage] { @outages.has_all(old @outages) }
   // Only `set_limit` and `remove_limit`, which take an Electrician, change a limit.
-  claim every method except [set_limit, remove_limit] { identical(@limits, old @limits) }
+  claim every method except [set_limit, remove_limit] { identical(@schedule, old @schedule) }
   // Only `inspect`, which takes an Electrician, starts or moves an inspection, and only
   // `end_inspection`, which does nothing else, ends one.
   claim every method except [inspect, end_inspection] { @inspected == old @inspected }
@@ -46,7 +46,8 @@ pub type Airfield {
     every circuit: Circuit { @step(circuit) <= (old self).step(circuit) }
   }
 
-pub Airfield is store.Row
+// The schedule keeps the name that earlier versions saved it under.
+pub Airfield is store.Row { schedule as "limits" }
 
 pub fn Airfield.new() -> Airfield { Airfield {} }
 

@@ -46,7 +46,7 @@ pub proof fn open_change_is_harmless(change: OpenChange, before: Airfield, after
   claim every circuit: Circuit { after.step(circuit) <= before.step(circuit) }
 
   // None changes a limit.
-  claim identical(after.limits, before.limits)
+  claim identical(after.schedule, before.schedule)
 
   // None starts or moves an inspection.
   claim after.inspected is none or after.inspected == before.inspected

@@ -28,7 +28,7 @@ pub fn answer(airfield: Airfield, query: Query) -> Text {
 }
 
 fn limits_for(airfield: Airfield, forecast: Visibility?) -> Limits {
-  airfield.limits.at(forecast else airfield.visibility)
+  if forecast is some(meters) { airfield.schedule.at(meters) } else { airfield.current_limits() }
 }
 
 fn listing(lines: [Text]) -> Text { "OK {lines.size}" + lines.map(line => "\n{line}").join("") }
@@ -48,7 +48,7 @@ pub fn status(airfield: Airfield) -> Text {
 }
 
 fn minimum_field(airfield: Airfield, direction: Direction) -> Text {
-  least = minimums.least_visibility(airfield.outages, airfield.limits, direction)
+  least = minimums.least_visibility(airfield.outages, airfield.schedule, direction)
   "min{direction.label}={least.map(meters => "{meters}") else "none"}"
 }
 
@@ -66,8 +66,8 @@ fn row_line(airfield: Airfield, limits: Limits, row: Row) -> Text {
 }
 
 fn limit_lines(airfield: Airfield, row: Row) -> List<Text> {
-  applying = airfield.limits.applying(row, airfield.visibility)
-  airfield.limits.of_row(row).map(setting => {
+  applying = airfield.schedule.applying(row, airfield.visibility)
+  airfield.schedule.of_row(row).map(setting => {
     counts = "total={setting.limit.total} together={setting.limit.together}"
     applies = if setting == applying { "yes" } else { "no" }
     "{row.name} from={setting.from} {counts} applies={applies}"
@@ -117,7 +117,7 @@ fn job_line(job: Outage) -> Text {
 // **An inspection changes no judgment.** These replies go by the outages, the limits and the
 // visibility alone, whichever row is inspected and whatever is lit.
 pub proof fn judgments_ignore_lights(before: Airfield, after: Airfield, query: Query) {
-  require identical(after.outages, before.outages), identical(after.limits, before.limits)
+  require identical(after.outages, before.outages), identical(after.schedule, before.schedule)
   require after.visibility == before.visibility
 
   claim if query is :rows(_) | :repairs(_, _) { answer(after, query) == answer(before, query) }

@@ -107,9 +107,9 @@ pub fn Schedule.at(self, visibility: Visibility) -> Limits {
   Limits { by_row }
 }
 
-pub proof fn later_is_easier(limits: Schedule, worse: RowLimit, better: RowLimit) {
-  claim if limits.has(worse)
-      and limits.has(better)
+pub proof fn later_is_easier(schedule: Schedule, worse: RowLimit, better: RowLimit) {
+  claim if schedule.has(worse)
+      and schedule.has(better)
       and worse.row == better.row
       and worse.from <= better.from {
     better.limit.total >= worse.limit.total and better.limit.together >= worse.limit.together

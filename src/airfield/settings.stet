@@ -26,28 +26,28 @@ pub fn Airfield.report_visibility(edit self, visibility: Visibility) {
 // ## The electrician's limits
 
 pub fn Airfield.set_limit(edit self, _by: Electrician, setting: RowLimit) {
-  claim fails == ((old @limits).refusal(setting) is not none)
-  claim if fails { identical(@limits, old @limits) }
-  claim if succeeds { schedule.sets_only(old @limits, @limits, setting) }
-  claim identical(self, Airfield { ..old self, limits: @limits })
+  claim fails == ((old @schedule).refusal(setting) is not none)
+  claim if fails { identical(@schedule, old @schedule) }
+  claim if succeeds { schedule.sets_only(old @schedule, @schedule, setting) }
+  claim identical(self, Airfield { ..old self, schedule: @schedule })
 
-  @limits.set(setting)
+  @schedule.set(setting)
 }
 
 pub fn Airfield.remove_limit(edit self, _by: Electrician, row: Row, from: LaterStart) {
-  claim schedule.removes_only(old @limits, @limits, row, from)
-  claim identical(self, Airfield { ..old self, limits: @limits })
+  claim schedule.removes_only(old @schedule, @schedule, row, from)
+  claim identical(self, Airfield { ..old self, schedule: @schedule })
 
-  @limits.remove(row, from)
+  @schedule.remove(row, from)
 }
 
 // The limits that apply at the reported visibility.
 pub fn Airfield.current_limits(self) -> Limits {
   claim every setting: RowLimit {
-    if @limits.applies(setting, @visibility) { result.of(setting.row) == setting.limit }
+    if @schedule.applies(setting, @visibility) { result.of(setting.row) == setting.limit }
   }
 
-  @limits.at(@visibility)
+  @schedule.at(@visibility)
 }
 
 // ## Inspections
