@@ -10,10 +10,11 @@ part airfield/settings, airfield/faults_and_tags, airfield/ramps, airfield/verdi
 import server/store
 import ./brightness { Step, Visibility }
 import ./layout { Circuit, Direction, Lamp, Row, far_approach }
+import ./limits { Limits }
 import ./outages { Fault, Outage, can_energize, cuts }
 import ./schedule { LaterStart, RowLimit, Schedule }
 import ./sign_in { Electrician }
-import ./usability { Limits }
+import ./usability
 
 pub type Airfield {
   pub readonly direction: Direction? = none,  // With none, the lights are switched off.

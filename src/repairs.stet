@@ -2,9 +2,10 @@
 must not panic
 
 import ./layout { Direction, Lamp, Row, far_approach }
+import ./limits { Limits }
 import ./outages { Outage }
 import ./patterns
-import ./usability { Limits, allows_landing, fewer_outages_never_hurt }
+import ./usability { allows_landing, fewer_outages_never_hurt }
 
 // Which of a row's lamps are named here, whatever has happened to their circuits.
 spec fn named_lamps(outages: [Outage], row: Row) -> [Bool] {

@@ -2,12 +2,13 @@
 import ./airfield { Airfield }
 import ./brightness { Visibility }
 import ./layout { Circuit, Direction, Lamp, Row }
+import ./limits { Limits }
 import ./minimums
 import ./outages { Outage }
 import ./patterns
 import ./protocol { Query }
 import ./repairs
-import ./usability { Limits }
+import ./usability
 
 pub fn answer(airfield: Airfield, query: Query) -> Text {
   claim never uses Airfield.new  // A new airfield would show no tags.

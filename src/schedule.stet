@@ -4,10 +4,14 @@ must not panic
 import server/store
 import ./brightness { Visibility }
 import ./layout { Row }
+import ./limits { Limits }
 import ./patterns { Limit }
-import ./usability { Limits }
 
+// The claims on `of_row` and `refusal` spell out the owner's five, so that they check this too.
 const max_limits_per_row = 5
+
+// One of a row's limits is the one from 0.
+const max_later_per_row = max_limits_per_row - 1
 
 // The visibility at which a limit starts.
 pub type Start = Int where 0 <= it <= 9_999
@@ -30,13 +34,15 @@ pub type Schedule {
   claim every setting in @later { setting.from > 0 }
   // **Order.** No limit is stricter than one for worse weather.
   claim every setting in @later { setting.limit.covers(@from_zero.of(setting.row)) }
-  // allow(slow-guard): The set has 28 limits at most.
+  // allow(slow-guard): The set has at most `max_later_per_row` limits for each row.
   claim every worse in @later, better in @later {
     if worse.row == better.row and worse.from <= better.from { better.limit.covers(worse.limit) }
   }
-  // A row has five limits at most, counting the one from 0.
-  // allow(slow-guard): The set has 28 limits at most.
-  claim every setting in @later { @later.count(other => other.row == setting.row) <= 4 }
+  // No row has too many limits.
+  // allow(slow-guard): The set has at most `max_later_per_row` limits for each row.
+  claim every setting in @later {
+    @later.count(other => other.row == setting.row) <= max_later_per_row
+  }
 
 // Version 1 had one limit to a row, for all weather.
 pub Schedule is store.Row {
@@ -79,7 +85,7 @@ pub fn Schedule.of_row(self, row: Row) -> List<RowLimit> {
   var settings = @later.keys().filter(setting => setting.row == row)
   prove settings.size == @later.count(other => other.row == row)
   prove settings.is_empty() or (@later.has(settings[0]) and settings[0].row == row)
-  prove settings.size <= 4
+  prove settings.size <= max_later_per_row
   settings.push(@strictest(row))
   settings.sort_by(setting => setting.from)
   settings
@@ -161,9 +167,10 @@ pub fn Schedule.set(edit self, setting: RowLimit) {
   if setting.from == 0 {
     @from_zero.by_row[setting.row] = setting.limit
   } else {
-    prove @later.count(other => other.row == setting.row and other.from != setting.from) <= 3
+    prove @later.count(other => other.row == setting.row and other.from != setting.from)
+      < max_later_per_row
     @remove(setting.row, setting.from)
-    prove @later.count(other => other.row == setting.row) <= 3
+    prove @later.count(other => other.row == setting.row) < max_later_per_row
     @later.add(setting)
   }
 }

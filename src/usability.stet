@@ -2,18 +2,9 @@
 must not panic
 
 import ./layout { Direction, Lamp, Row, Supply, far_approach }
+import ./limits { Limits }
 import ./outages { Outage, is_dark }
-import ./patterns { Limit }
-
-// A limit for each row. The claims here hold for any of these, and so at every visibility.
-pub data Limits { by_row: Map<Row, Limit> = Map() }
-
-// Until it's set, 85% of a row has to work, with no two dark lamps next to each other. Older data
-// may have a total of the whole row, which counts as one less.
-pub fn Limits.of(self, row: Row) -> Limit {
-  saved = @by_row.get(row) else return Limit { total: row.lamps * 15 / 100, together: 1 }
-  Limit { ..saved, total: min(saved.total, row.lamps - 1) }
-}
+import ./patterns
 
 // This restates the wiring for the claims, and shares nothing with the code that they check.
 pub spec fn is_out(outages: Set<Outage>, row: Row, number: Int) -> Bool {

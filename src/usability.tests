@@ -1,10 +1,9 @@
 import ./layout { Circuit }
+import ./patterns { Limit }
 
 fn failed(row: Row, numbers: [Int]) -> Set<Outage> {
   Set.of(numbers.map(number => Outage.lamp(Lamp { row, number })))
 }
-
-expect Row.all.map(row => Limits {}.of(row).total) == [4, 1, 4, 8, 4, 1, 4]
 
 test "neighbors on the ground count though their circuits differ, and neighbors on a cable don't" {
   expect not is_usable(failed(:north, [7, 8]), Limits {}, :eastbound)
