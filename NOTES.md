@@ -18,6 +18,7 @@
 ## Other rules
 - A new airfield has its lights off, and takes the visibility as 0 until the first report.
 - After a restart, each circuit carries on from its saved step.
+- In an earlier version's data, a row's single limit starts from 0, and no inspection is on. A saved total that equals the row's number of lamps counts as one less, and `ROWS` and `LIMITS` show it so.
 - A tag, or a failed regulator or supply, cuts a live circuit at once, even if that closes the runway. When it's cleared, the circuit ramps up from 0.
 - A row may be inspected even if both of its circuits are cut off. With no direction selected, `state` is then `inspecting`, though nothing is alight.
 - `dark` in the status line counts the whole airfield, with both approaches.

@@ -1,20 +1,18 @@
 # Island Airfield Lighting
 
-A TCP server that plays a runway's lighting regulators and lamps for a tower panel. Callers select the landing direction, report the visibility, and fail lamps or power supplies. The server ramps the circuits, judges the dark lamps against your limits for that visibility, warns before the runway closes, and lists the repairs that would reopen it. You can also light one row by itself, to inspect its lamps.
+This program tells an airport's tower whether the runway's lights are good enough to land by, and tells its electrician what to repair when they aren't. It's a TCP server that plays the lighting's regulators and lamps. Callers select the landing direction, report the visibility and report failures. The server ramps the circuits, judges the dark lamps against the electrician's limits, and warns before the runway closes.
 
 ## Running it
+
+Build the server and start it, with a token of your own for the electrician. It saves everything in the `--data` folder.
 
     stet build
     ELECTRICIAN_TOKENS=nikos:put-a-long-random-token-here tmp/main --listen 127.0.0.1:9000 --data data
 
-Everything is saved in the `--data` folder. If that's missing or empty, the server starts a new airfield with no tags. So after the first run, set `DATA_THERE=1`, and it refuses to start instead. Data from a version with one limit to a row still opens, and those limits start from 0. That version can't open the data once this one has saved a change, so keep a copy if you may go back. Likewise, data from before `INSPECT` opens with no inspection, and those versions refuse data that holds one.
+Then connect with any line-based client, such as `nc 127.0.0.1 9000`. Type the lines that are marked `>`, without the mark.
 
-It takes the token to report a repair, change a limit, inspect a row, hang a tag or take one off. So with no token set, nobody can report a repair or do any of the others. Anyone who can reach the port can do all the rest, and nothing is encrypted, so keep it on a network that you trust.
+On a new airfield, the tower selects runway 09, and two neighboring lamps fail on its north edge. That closes the runway, and changing one of them would reopen it:
 
-Connect with any line-based client, such as `nc 127.0.0.1 9000`. The lines marked `>` are yours:
-
-    > VISIBILITY 1200
-    OK
     > SELECT 09
     OK
     > FAIL LAMP north 7
@@ -22,14 +20,103 @@ Connect with any line-based client, such as `nc 127.0.0.1 9000`. The lines marke
     > FAIL LAMP north 8
     OK
     > STATUS
-    OK runway=09 state=unusable visibility=1200 brightness=4 09=unusable 27=unusable dark=2 min09=none min27=none
+    OK runway=09 state=unusable visibility=0 brightness=5 09=unusable 27=unusable dark=2 min09=none min27=none
     > REPAIRS 09
     OK 1
     REPAIR LAMP north 8
 
+The even lamps are on circuit `b`, which is live. So the electrician signs in and tags it, which kills it. After changing the lamp, they report the repair and take the tag off:
+
+    > SIGNIN put-a-long-random-token-here
+    OK
+    > TAG north b
+    OK
+    > REPAIR LAMP north 8
+    OK
+    > UNTAG north b
+    OK
+
+Wait three seconds for the circuit to ramp up, and the runway is usable:
+
+    > STATUS
+    OK runway=09 state=usable visibility=0 brightness=5 09=marginal 27=marginal dark=1 min09=0 min27=0
+
+It's also *marginal*, which means that one more failed lamp could close it, since lamp 7 is still dark. A lamp is *dark* if it has failed or its circuit is *cut off*, by a tag or by a failed regulator or supply. Being switched off doesn't count.
+
+Read [Before you rely on it](#before-you-rely-on-it) before anyone works on a circuit or lands by these answers.
+
+## What's proved
+
+**The circuits**
+- The approach lights for opposite directions are never on together.
+- A circuit that's cut off is dead.
+- A circuit's target is the step for the visibility, 0 with no direction selected, or 5 in an inspection. But it's always 0 if the circuit is cut off, or lights the far approach. Worse visibility never calls for dimmer lights.
+- No command turns a circuit up. The ramp moves it one step at a time, and ten beats with no command between them bring every circuit to its target.
+
+**The commands**
+- Each command changes just its own setting, failure or tag, and kills just the circuits that it cuts off.
+- Nothing that's sent without signing in takes off a tag, clears a failure, changes a limit, or starts or moves an inspection. Only `INSPECT off` ends one. Nobody is signed in unless Stet's token check has accepted their token.
+- A change is accepted only after a save has succeeded.
+- Every row has a limit from 0, and five at most, and none is stricter than one for worse weather. The electrician's well-formed `LIMIT` is refused exactly when it would break that, and then changes nothing.
+
+**The judgments,** at every visibility
+- A row is unusable exactly when it's over the limit that applies, and a direction exactly when a row that it needs is. Each dark lamp counts once, and neighbors go by their place along the row, whichever circuits feed them.
+- A wholly dark row closes each direction that needs it, whatever limits were set or saved.
+- A row or a direction that's within its limits is marginal exactly when one more failed lamp could close it. A row's critical lamps are just those that would.
+- A direction is unusable exactly when the visibility is below its least visibility, or it has none. Better visibility never closes it.
+- The tower's `state` is just as the reference says. It's never `off` while a lamp is alight, and when it's `usable`, each row that's needed has a lamp alight.
+- Neither an inspection, nor its end, nor a beat of the ramp takes `usable` away. An inspection never changes the reply to `ROWS` or `REPAIRS`.
+
+**The repairs,** at every visibility
+- Doing the listed repairs brings the direction within its limits, and skipping any one of them doesn't.
+- No other way changes fewer lamps. No job is listed twice, and tags come last.
+- An `UNTAG` is listed only if the direction would stay unusable with that tag left on, every other listed job done, and every regulator and supply mended as well.
+
+The proofs take the layout, the first limits and the brightness bands as given, and assume that Stet's store and token check work as they say. Saved data is also checked as it's read, for the first two rules of the circuits and for the order and number of the limits.
+
+## What's only tested
+
+The proofs cover what each change does to the airfield, and how the airfield is judged. That a line leads to the right change, that the save holds it, and that the reply shows the right outcome or judgment, is only tested. So a tagged circuit is proved dead, but it's only tested that `TAG north a` tags `north a`.
+
+- **The protocol:** drawn runs of commands and restarts are checked against a plain model that shares no code with the server. That covers each reply's wording and choice of limits, the `dark` total, the half-second beat, and that an inspection leaves the status line's judgments alone.
+- **Signing in:** the right token is accepted, whatever spaces it has, and one token can take off another's tag.
+- **Restarts:** a confirmed change to a tag, a limit, a failure or an inspection survives crashes, power failures and failed writes, if the disk keeps what it has saved. Data from three earlier versions still opens.
+- **Events:** a watcher hears the latest status, even while its own commands wait for the disk. One that stops reading holds nobody up, and no event splits a listing.
+- **Hang-ups:** drawn batches have the same effect whether the caller hangs up or stays, and a shutdown finishes one that takes no more than about three seconds.
+- **Connections:** the tests cover callers acting at once, long and slow lines, shutdowns, 200 watchers and a full server.
+
+## Before you rely on it
+
+### Working on the circuits
+
+- **`REPAIRS` doesn't list the `TAG` that has to come before work on a live circuit.** Hang it yourself. `LAMPS` shows which circuit feeds each lamp.
+- **A circuit isn't safe to work on until its `TAG` has been answered `OK`.** While nothing can be saved, the lights obey nothing: a tag can't kill a circuit, the tower can't switch the lights, and ramps wait. Changes get `ERR down`, or no reply if the disk hangs, and watchers aren't told of the trouble.
+- **There is one electrician.** Any token takes off any tag, so never give one to a second person who works on the circuits. One's `UNTAG` would let a circuit go live under the other.
+- **An `UNTAG` that's sent again also takes off a tag that someone has hung in the meantime.**
+- **Changing a different lamp can sometimes spare another job, even an `UNTAG`.** The lamps are chosen first, as if every circuit worked. With `LIMIT north 16 1`, `north a` tagged and lamps 8 and 9 failed, the list is `REPAIR LAMP north 9` and `UNTAG north a`, though changing lamp 8 would do alone.
+- **An inspection doesn't light the far approach, or a circuit that's cut off.** While `09` is selected, `INSPECT approach27` gets `OK` and shows in the status line, but the row stays dark, and comes up by itself once the tower selects `27` or `off`. So check `CIRCUITS` before you take a dark row for failed lamps.
+- **An inspection lasts until someone sends `INSPECT off`,** through a hang-up or a restart, and the tower's `SELECT off` doesn't put it out. Anyone may send that, even while you're walking the row. The tower is still told `usable` while a row is brighter than the visibility calls for, so it has to watch for `inspect` in the status line.
+
+### Trusting the status
+
+- **`usable` means only that the dark lamps are within your limits,** which you can raise until they excuse all but one lamp in each row. Repairs are for one visibility, and may not be enough for a worse one.
+- **A plain `LIMIT` sets only the limit from 0,** so easier ones for better weather stay in force. Check `LIMITS` after you tighten one.
+- **Anyone may report the visibility, and a report never expires.** So a wrong or stale report keeps your easier limits applying, even through a restart, and the tower can be told `usable` in fog.
+- **Each row is judged alone,** by its own limits, and there's no limit on the airfield as a whole. Lamps in different rows aren't neighbors, even at a corner: `threshold09 12` and `north 1` stand 2 m apart, and the runway stays open with both failed.
+- **`marginal` warns of lamps only,** and not of a regulator, a supply or a tag. Under the first limits, any one of those takes a direction straight from `usable` to `unusable`. Nor does it warn of falling visibility, so watch `min09` and `min27` for that.
+- **A watcher hears the latest status, and not every change.** A failure and its repair that arrive together may give no event, and a watcher that paused reads its old events first.
+
+### Running the server
+
+- **Keep it on a network that you trust.** Nothing is encrypted, and anyone who can reach the port can send whatever doesn't need the token. With no token set, nobody can report a repair, change a limit, inspect a row, or hang or remove a tag.
+- **Places on a full server go to whoever came first.** A caller that has sent a line keeps its place however long it's quiet, so enough quiet callers can keep out the tower and the electrician: 448, with 1,024 file descriptors.
+- **If the `--data` folder is missing or empty, the server starts a new airfield with no tags.** So after the first run, set `DATA_THERE=1`, and it refuses to start instead.
+- **If a data file is cut short after a crash,** the server can start without its latest changes, even tags, and may not say so.
+- **Keep a copy of the data if you may go back to an earlier version.** A version with one limit to a row can't open it once this one has saved a change, and one from before `INSPECT` refuses data that holds an inspection. Their data still opens here.
+
 ## The airfield
 
-Runway 09/27 is 1,800 m long. Each row has two circuits: `a` feeds its odd lamps from supply `a`, and `b` its even lamps from supply `b`. A lamp is *dark* if it has failed, or if its circuit is tagged or has lost its regulator or supply. Being switched off doesn't count.
+Runway 09/27 is 1,800 m long. Each row has two circuits: `a` feeds its odd lamps from supply `a`, and `b` its even lamps from supply `b`.
 
 | Row | Lamps | Spacing | Needed for | First limits: total, together |
 |-|-|-|-|-|
@@ -46,23 +133,17 @@ Circuits move one step every half second. When the direction changes, the old ap
 
 ## The protocol
 
-A request is one line. The reply is `OK`, `OK …` or `ERR word`, and a listing is `OK n` followed by n lines.
+A request is one line. The reply is `OK`, `OK …` or `ERR word`, and a listing is `OK n` followed by n lines. Anyone may send these:
 
 | Request | What it does |
 |-|-|
 | `SELECT 09`, `SELECT 27`, `SELECT off` | Chooses the landing direction, or switches the lights off |
 | `VISIBILITY meters` | Reports the visibility |
 | `FAIL part` | Reports a failure. The part is `LAMP north 7`, `REGULATOR north a` or `SUPPLY a` |
-| `REPAIR part` | Reports that the part has been mended. For the electrician only, even if the part is sound |
-| `LIMIT row total together` | Sets how many of the row's lamps may be dark in all, and how many next to each other. `total` has to be less than the row's number of lamps, and `together` may equal it. For the electrician only |
-| `LIMIT row total together FROM meters` | The same, for a limit that starts at that visibility, from 0 to 9999. It replaces any that the row has from exactly there. Plain `LIMIT` means `FROM 0` |
-| `UNLIMIT row FROM meters` | Removes that limit, if there is one. `meters` is 1 to 9999, so every row keeps a limit from 0. For the electrician only |
-| `SIGNIN token` | Makes this connection the electrician's. The token is the rest of the line, without the white space around it, and spaces inside it count exactly. The longest that fits on a line has 1,017 bytes |
-| `TAG row a`, `UNTAG row a` | Hangs a maintenance tag on a circuit, or takes it off. For the electrician only |
-| `INSPECT row` | Turns one row up to step 5, in place of any other that's inspected. For the electrician only |
-| `INSPECT off` | Ends the inspection. Any caller may send it |
+| `SIGNIN token` | Makes this connection the electrician's. The token is the rest of the line, without the white space around it, and spaces inside it count exactly. At most 1,017 bytes fit |
+| `INSPECT off` | Ends the inspection, and the row ramps back to what the tower calls for |
 | `STATUS` | One line, as above |
-| `WATCH` | From now on, also sends `EVENT` and the status line: at once, and whenever it changes |
+| `WATCH` | From now on, also sends `EVENT` and the status line: at once, and when it changes |
 | `ROWS` | Lists each row, as in `north marginal dark=1/4 together=1/1 critical=6,8` |
 | `LIMITS` | Lists each row's limits by rising `FROM`, as in `north from=1500 total=16 together=1 applies=no` |
 | `CIRCUITS` | Lists each circuit, as in `north a step=2 target=4 supply=ok regulator=ok tagged=no` |
@@ -70,82 +151,34 @@ A request is one line. The reply is `OK`, `OK …` or `ERR word`, and a listing 
 | `REPAIRS 09`, `REPAIRS 27` | Lists the jobs that would make that direction usable, each as the command that reports it done |
 | `ROWS AT meters`, `REPAIRS 09 AT meters`, `REPAIRS 27 AT meters` | Answers as if that visibility had just been reported, and changes nothing |
 
+These need the sign-in:
+
+| Request | What it does |
+|-|-|
+| `TAG row a`, `UNTAG row a` | Hangs a maintenance tag on a circuit, or takes it off |
+| `REPAIR part` | Reports that the part has been mended. It needs the sign-in even if the part is sound |
+| `LIMIT row total together`, with or without `FROM meters` | Sets how many of the row's lamps may be dark in all, and how many next to each other. `total` has to be less than the row's number of lamps, and `together` may equal it. The limit starts at that visibility, from 0 (the default) to 9999, and replaces any from exactly there |
+| `UNLIMIT row FROM meters` | Removes that limit, if there is one. `meters` is 1 to 9999 |
+| `INSPECT row` | Turns one row up to step 5 in any weather, in place of any other that's inspected. The other rows follow the tower |
+
 A row is judged by its limit with the greatest `FROM` that isn't above the reported visibility, from the moment that a report is accepted. The first limits are from 0.
 
-In the status line, `state` is for the tower, and is about the selected direction: `off`, `inspecting`, `ramping`, `usable` or `unusable`. A direction that's within its limits is `usable` once the opposite approach is out, and every circuit that it needs is either cut off, or at or above the step for the visibility. Until then it's `ramping`. With no direction selected, it's `ramping` until every circuit is at its target, and then `inspecting` if an inspection is on, or else `off`. `09` and `27` are for the electrician, and are judged even with the lights off: `usable`, `marginal` or `unusable`. Marginal is still usable, but one more failed lamp could end that. `ROWS` names those lamps as `critical`.
+### The status line
+
+`state` is for the tower, and is about the selected direction. It's `unusable` while that direction is over its limits. Otherwise it's `ramping` until the opposite approach is out, and every circuit that it needs is either cut off, or at or above the step for the visibility. Then it's `usable`. With no direction selected, it's `ramping` until every circuit is at its target, and then `inspecting` if an inspection is on, or else `off`. `runway=off` only says that no direction is selected.
+
+`09` and `27` are for the electrician, and are judged even with the lights off: `usable`, `marginal` or `unusable`. `ROWS` names the lamps that a marginal row can't afford to lose as `critical`.
 
 `min09` and `min27` say how far the weather can fall. Each is the least visibility at which that direction would be usable or marginal with today's dark lamps, or `none` if there isn't one. They don't depend on the reported visibility, or on whether the lights are on.
 
-An inspected row ramps to step 5 in any weather, even with no direction selected, and the other rows follow the tower. Once it's released, it ramps back to what the tower calls for. While an inspection is on, the status line ends with one more field, as in `inspect=north`.
+While an inspection is on, the line ends with one more field, as in `inspect=north`.
 
-The errors are `args` (the wrong words), `range` (a bad number), `missing` (no such row, lamp, circuit or direction), `denied` (not signed in), `order` (the row would have a smaller `total` or `together` at a better visibility than at a worse one) and `many` (the row would have more than five limits, counting the one from 0). A badly formed line gets its own error first, then `denied`, then `order`, then `many`. Those leave the connection open, and these close it: `unknown` (no such command), `token` (a wrong one), `long` (a line over 1,024 bytes), `full` (too many callers) and `down`. After `down` or no reply, a change may or may not have been saved, and it's safe to send it again. But an `UNTAG` that's sent again also takes off a tag that someone has hung in the meantime.
+### Errors
 
-A caller may hang up without reading its replies. Every whole line that has reached the server is still obeyed in order, as if the caller had stayed. An unfinished last line is ignored, and an error that closes the connection stops the lines after it. **The limit is 64,000 bytes of unanswered lines,** which is room for 60 commands of the greatest length. Past that, a hang-up may lose the later ones. Over a network, the caller's own machine also throws away what it hasn't delivered when the first reply comes back, so keep such a batch to a few thousand bytes, which is still 60 ordinary commands. Only the replies can tell you that a batch was accepted and saved.
+These leave the connection open. A badly formed line gets `args` (the wrong words), `range` (a bad number) or `missing` (no such row, lamp, circuit or direction). Next comes `denied` (not signed in), then `order` (the row would have a smaller `total` or `together` at a better visibility than at a worse one), and then `many` (it would have more than five limits).
 
-## Before you rely on it
+These close it: `unknown` (no such command), `token` (a wrong one), `long` (a line over 1,024 bytes), `full` (too many callers) and `down`. After `down` or no reply, a change may or may not have been saved. It's safe to send it again, but see the warning about `UNTAG` above.
 
-- **Anyone may report the visibility, and a report never expires.** So a wrong or stale report keeps your easier limits applying, even through a restart, and the tower can be told `usable` in fog. A report only chooses among your limits, and doesn't count as changing one.
-- **An inspection doesn't light the far approach, or a circuit that's cut off.** While `09` is selected, `INSPECT approach27` gets `OK` and shows in the status line, but the row's target is 0, and likewise for `27` and `approach09`. The row comes up by itself once the tower selects its direction or `off`. So check `CIRCUITS` before you take a dark row for failed lamps.
-- **An inspection lasts until someone sends `INSPECT off`,** through a hang-up or a restart, and the tower's `SELECT off` doesn't put it out. Anyone may send that, even while you're walking the row. The tower is still told `usable` while a row is brighter than the visibility calls for, so it has to watch for `inspect` in the status line.
-- **Each row is judged alone,** by its own limits, and there's no limit on the airfield as a whole. Neighbors are the lamps that follow one another on the ground along one row. An edge lamp and a threshold lamp give a pilot different signals, so they aren't neighbors, even at a corner. `threshold09 12` and `north 1` stand 2 m apart, and the runway stays open with both failed.
-- **There is one electrician.** Several tokens are all that one person's, and any of them takes off any tag. So never give a token to a second person who works on the circuits: one's `UNTAG` would let a circuit go live under the other.
-- **`marginal` warns of lamps only,** and not of a regulator, a supply or a tag. Under the first limits, any one of those takes a direction straight from `usable` to `unusable`. Nor does it warn of falling visibility, so watch `min09` and `min27` for that.
-- **Changing a different lamp can sometimes spare another job, even an `UNTAG`.** A tag doesn't decide which lamps are changed: they're chosen first, as if every circuit worked. With `LIMIT north 16 1`, `north a` tagged and lamps 8 and 9 failed, the list is `REPAIR LAMP north 9` and `UNTAG north a`, though changing lamp 8 would do alone.
-- **A circuit isn't safe to work on until its `TAG` has been answered `OK`.** While nothing can be saved, the lights obey nothing: a tag can't kill a circuit, the tower can't switch the lights, and ramps wait. Changes get `ERR down`, or no reply if the disk hangs, and watchers aren't told of the trouble.
-- **Places on a full server go to whoever came first.** A caller that has sent a line keeps its place however long it's quiet, so enough quiet callers can keep out the tower and the electrician: 448, with 1,024 file descriptors. That's one more reason for a trusted network.
+### Hanging up
 
-## What's proved
-
-**The circuits**
-- The approach lights for opposite directions are never on together.
-- A circuit that's tagged, or has lost its regulator or supply, is dead. No command that's open to the tower takes a tag off, and `UNTAG` takes off just the one that it names.
-- A circuit's target is the step for the visibility, or 0 with no direction selected. In the inspected row it's 5. But it's always 0 for a circuit that's cut off, and for the approach opposite the selected direction.
-- Neither worse visibility nor an inspection ever calls for dimmer lights on a row that the tower needs.
-- No command turns a circuit up. Each beat of the ramp moves every circuit one step toward its target, except that an approach waits until the opposite one is off. From any state, ten beats with no command between them bring every circuit to its target.
-
-**The commands**
-- `SELECT`, `VISIBILITY`, `LIMIT`, `UNLIMIT` and `INSPECT` change just their own setting. `FAIL` and `TAG` record just that failure or tag, and kill just the circuits that it cuts off. `REPAIR` clears just that failure.
-- Nothing that a caller can send without signing in clears a failure, changes a limit, or starts or moves an inspection. Only `INSPECT off` ends one.
-- A command that changes something gets `OK` only after a save has succeeded. That the save holds the change that was asked for is only tested.
-- Nobody becomes the electrician unless Stet's token check has accepted their token.
-
-**The limits**
-- Every row has a limit from 0, and five at most. None is stricter than one for worse weather.
-- A well-formed `LIMIT` from the electrician is refused exactly when it would break one of those rules, and then changes nothing.
-- The limit that applies is the one with the greatest `FROM` that isn't above the visibility.
-- Better visibility never closes a direction, whatever limits were set or removed.
-- A direction is unusable exactly when its least visibility is `none`, or the reported visibility is below it.
-
-**The judgments,** at every visibility
-- A row is called unusable exactly when it's over one of its limits, and a direction exactly when a row that it needs is. Each dark lamp counts once, and neighbors are the lamps next to each other along one row, whichever circuits feed them. Lamps in different rows are never neighbors, however close they stand.
-- A row that's wholly dark is unusable, and so is each direction that needs it, whatever limits were set or saved. When the tower is told `usable`, each row that it needs has a lamp alight.
-- A row or a direction that's within its limits is called marginal exactly when one more failed lamp could close it. A row's critical lamps are just those that would.
-- The tower's `state` is `usable` exactly when its direction is within the limits, the opposite approach is out, and every circuit that it needs is either cut off, or at or above the step for the visibility.
-- Neither an inspection, nor the end of one, nor a beat of the ramp ever takes `usable` away.
-- `state` is `inspecting` exactly when no direction is selected, an inspection is on and every circuit is at its target.
-- `state` is `off` exactly when there's no direction and no inspection, and every circuit is dead, so never while a lamp is alight. `runway=off` only says that no direction is selected.
-- An inspection never changes the reply to `ROWS` or `REPAIRS`.
-
-**The repairs,** at every visibility
-- Doing the listed repairs brings the direction within its limits, and skipping any one of them doesn't.
-- No other way to do that changes fewer lamps. No job is listed twice, and tags come last.
-- An `UNTAG` is listed only if the direction would stay unusable with that tag left on, every other listed job done, and every regulator and supply mended as well.
-
-### Where the proofs stop
-
-`usable` means only that the dark lamps are within your limits, which the electrician can raise until they excuse all but one lamp in each row. Repairs are for one visibility, and may not be enough for a worse one.
-
-The proofs cover what each change does to the airfield, and how the airfield is judged. That a line leads to the right change, and that a reply shows the right judgment, is only tested. So a tagged circuit is proved dead, but it's only tested that `TAG north a` tags `north a`.
-
-The proofs take the layout, the first limits and the brightness bands as given, and assume that Stet's store and token check work as they say. Three rules are also checked when saved data is read: opposite approaches aren't both on, a circuit that's cut off is dead, and each row's limits are in order and five at most.
-
-### What's only tested
-
-- **The protocol:** reading commands, handing each to the store, handing the right visibility's limits to `09`, `27`, `ROWS`, `LIMITS` and `REPAIRS` (with or without `AT`), the wording of replies and errors, the status line's `dark` total, and the half-second beat. Drawn runs of commands and restarts are checked against a plain model in src/model.tests, which shares no code with the server.
-- **Inspections:** that one leaves the status line's `09`, `27`, `dark`, `min09` and `min27` alone.
-- **Signing in:** reading the tokens, that a right one is accepted with any spaces in it, and that one token can take off another's tag.
-- **Restarts:** a confirmed tag, untag, limit, removal of a limit, `INSPECT`, failure or repair survives crashes, power failures and failed writes. That relies on the disk keeping what it has saved. If a data file is cut short after a crash, the server can start without its latest changes, even tags, and may not say so.
-- **Older data:** what an earlier version saved still opens, and a saved total of a whole row counts as one less. test/old_data has three sets of such data.
-- **Events:** a watcher hears of each change of status, even while its own commands wait for the disk. One that stops reading holds nobody up, and no event splits a listing.
-- **Hang-ups:** drawn batches have the same effect whether the caller hangs up or stays, and a shutdown finishes one that's under way, if that takes no more than about three seconds. test/hang_ups.stet sends the built server 60 lines of the greatest length, and hangs up.
-- **Connections:** callers acting at once, the limits on a line's length and time, and shutdown. The scripts in test/ run the built server with 200 watchers and 35 limits, and until it's full.
+A caller may hang up without reading its replies. Every whole line that has reached the server is still obeyed in order, as if the caller had stayed. An unfinished last line is ignored, and an error that closes the connection stops the lines after it. **The limit is 64,000 bytes of unanswered lines,** which is room for 60 commands of the greatest length. Past that, a hang-up may lose the later ones. Over a network, the caller's own machine also throws away what it hasn't delivered when the first reply comes back, so keep such a batch to a few thousand bytes. Only the replies can tell you that a batch was accepted and saved.
