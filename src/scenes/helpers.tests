@@ -146,11 +146,19 @@ pub fn ramp_after(connection: Str, requests: [Str]) -> List<Reading> {
   var ramp = copy readings
   ramp.dedup()
   expect readings[(ramp.size - 1) * readings_per_beat..].all(reading => reading == ramp.last())
-  for reading in ramp {
-    expect ["approach09", "approach27"].any(row => steps_in(reading.circuits, row) == "0 0")
-  }
+  for reading in ramp { check_interlock(reading.circuits) }
 
   ramp
+}
+
+// Checks that both approaches are never on during a ramp of this many beats. It leaves out STATUS,
+// which would make each run of a race so long that few orders were tried.
+pub fn check_interlock_for(beats: Size) {
+  for _ in 0..(beats + 1) * readings_per_beat { check_interlock(send("status", "CIRCUITS")) }
+}
+
+fn check_interlock(circuits: Str) {
+  expect steps_in(circuits, "approach09") == "0 0" or steps_in(circuits, "approach27") == "0 0"
 }
 
 // It's all one write, so that no beat comes between the replies.

@@ -2,8 +2,8 @@
 import tasks
 import server/scenarios { close, send_sigterm, start, wait }
 import ./helpers {
-  both_closed, check_settled, check_status, check_stays_open, command, event_with, events,
-  ramp_after, send, status, token, trace_row, trace_rows, with_server,
+  both_closed, check_interlock_for, check_settled, check_status, check_stays_open, command,
+  event_with, events, ramp_after, send, status, token, trace_row, trace_rows, with_server,
 }
 
 with scenarios
@@ -205,17 +205,8 @@ test "the tower wins a race with an inspection of the far approach, which is lit
     check_settled([3, 3, 3, 3, 3, 3, 0])
     expect status("state") == "usable" and status("inspect") == "approach27"
 
-    expect trace_rows(ramp_after("tower", ["SELECT off"])) == [
-      "ramping 3333330",
-      "ramping 2222220",
-      "ramping 1111110",
-      "ramping 0000000",
-      "ramping 0000001",
-      "ramping 0000002",
-      "ramping 0000003",
-      "ramping 0000004",
-      "inspecting 0000005",
-    ]
+    command("tower", ["SELECT off"])
+    check_interlock_for(beats: 3 + 5)  // One approach fades out, and the other comes up.
     check_settled([0, 0, 0, 0, 0, 0, 5])
   })
 }

@@ -2,8 +2,8 @@
 import tasks
 import server/scenarios { power_loss, set_disk_fault, start, wait }
 import ./helpers {
-  check_status, command, event_with, events, ramp_after, send, status, steps, token, trace_row,
-  trace_rows, with_server,
+  check_interlock_for, check_status, command, event_with, events, ramp_after, send, status, steps,
+  token, trace_row, trace_rows, with_server,
 }
 
 with scenarios
@@ -46,7 +46,8 @@ test "while two panels fight over the direction, both approaches are never on" {
       _ = tasks.map(["09", "27"], direction => command(direction, ["SELECT {direction}"]))
     })
 
-    _ = ramp_after("tower", ["SELECT 27"])  // This checks the approaches at each beat.
+    command("tower", ["SELECT 27"])
+    check_interlock_for(beats: 10)
     expect steps("approach09") == "0 0" and steps("approach27") == "5 5"
   })
 }
