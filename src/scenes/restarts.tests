@@ -16,6 +16,7 @@ test "whatever fails, an inspection that was confirmed is kept, and so is its en
 }
 
 test "whatever fails, a confirmed limit, failure, repair or untag is kept, and nothing else changes" {
+  set_time_limit(120s)
   (request, undo) = each(
     ("LIMIT south 9 3", "LIMIT south 6 2"),
     ("LIMIT south 9 3 FROM 800", "UNLIMIT south FROM 800"),
